@@ -1,0 +1,58 @@
+// Where the items are, stored as their lengths and the gaps between them. No position is stored, so
+// any run of items can be moved by changing the two gaps at its ends.
+//
+// Positions run from 0 at the entrance to the row's length at the exit. Items are numbered the
+// other way, so item 0 is the nearest to the exit.
+
+pub type Distance = Int where it >= 0
+pub type Length = Int where it >= 1
+
+pub type Row {
+  pub readonly length: Length,
+  pub readonly lengths: Deque<Length>,
+
+  // The free space ahead of each item, and then one more gap, which reaches back to the entrance.
+  pub readonly gaps: Deque<Distance>,
+}
+
+// One of the gaps, which may be empty. Item `index` is just behind it, unless it's the last gap.
+pub data Gap { index: Size, start: Distance, end: Distance }
+
+pub fn Row.new(length: Length) -> Row {
+  Row { length, lengths: Deque(), gaps: Deque<Distance>.of([length]) }
+}
+
+pub fn Row.size(self) -> Size { @lengths.size }
+
+// Returns the gap that parts the items whose fronts are past a position from the rest. It walks
+// there from the nearer end of the row.
+pub fn Row.gap_at(self, position: Distance) -> Gap {
+  if position > @length / 2 { @walk_from_exit(position) } else { @walk_from_entrance(position) }
+}
+
+fn Row.walk_from_exit(self, position: Distance) -> Gap {
+  var index = 0, end: Int = @length
+  while end - @gaps[index] > position {
+    end -= @gaps[index] + @lengths[index]
+    index += 1
+  }
+
+  Gap { index, start: end - @gaps[index], end }
+}
+
+fn Row.walk_from_entrance(self, position: Distance) -> Gap {
+  var index: Int = @size(), start = 0
+  while index > 0 and start + @gaps[index] + @lengths[index - 1] <= position {
+    start += @gaps[index] + @lengths[index - 1]
+    index -= 1
+  }
+
+  Gap { index, start, end: start + @gaps[index] }
+}
+
+// Puts an item inside a gap, which becomes the two gaps around it.
+pub fn Row.insert(edit self, gap: Gap, start: Distance, length: Length) {
+  @gaps[gap.index] = start - gap.start
+  @gaps.insert(gap.index, gap.end - start - length)
+  @lengths.insert(gap.index, length)
+}
