@@ -16,6 +16,9 @@ pub type Lane<T: Owned> { row: Row, values: Deque<T> }
 // An item as it stands on the lane. It borrows its value from the lane.
 pub data Item<T: Owned> { start: Distance, end: Distance, value: read T }
 
+// An item that was taken off the lane, and where it stood.
+pub data Removed<T: Owned> { start: Distance, end: Distance, value: T }
+
 // Why something can't go where it was asked to.
 pub type Refusal = off_lane | occupied
 
@@ -55,6 +58,28 @@ fn Lane.gap_for(self, start: Int, length: Length) -> Gap fails Refusal {
   gap
 }
 
+// Takes out the item that covers a position, if there is one. The others stay where they are.
+pub fn Lane.remove(edit self, position: Int) -> Removed<T>? {
+  gap = try @gap_behind_item_at(position)
+  index = gap.index - 1
+  end = gap.end + @row.lengths[index]
+  @row.remove(index)
+  Removed { start: gap.end, end, value: @values.remove(index) }
+}
+
+// Returns the value of the item that covers a position. It's the value itself and not a copy, so
+// "if edit lane.get(position) is some(value)" can change it in place.
+pub fn Lane.get(self, position: Int) -> edit T? {
+  gap = try @gap_behind_item_at(position)
+  @values[gap.index - 1]
+}
+
+fn Lane.gap_behind_item_at(self, position: Int) -> Gap? {
+  if position < 0 or position >= @length() { return none }
+  gap = @row.gap_at(position)
+  if gap.end <= position { gap } else { none }
+}
+
 // Returns every item, beginning with the nearest to the exit.
 pub fn Lane.items(self) -> List<Item<T>> { @items_in(0, @length()) }
 
@@ -76,3 +101,9 @@ pub fn Lane.items_in(self, start: Int, end: Int) -> List<Item<T>> {
   found.reverse()
   found
 }
+
+// Returns the free space ahead of each of `items()`, and then the room at the entrance.
+pub fn Lane.gaps(self) -> List<Distance> { @row.gaps.map(gap => gap) }
+
+// Returns the free space between the entrance and the last item, or the exit if there are no items.
+pub fn Lane.room_at_entrance(self) -> Distance { @row.gaps[@size()] }

@@ -58,3 +58,25 @@ test "a stretch that's empty, backward or off the lane holds nothing" {
   (start, end) = each((2, 2), (3, 1), (-5, 0), (4, 9))
   expect letters_in(lane_of("aaaa"), start, end) == ""
 }
+
+test "an item is removed by any position that it covers, and its space joins the gaps" {
+  var lane = lane_of("a.bbb..c.")
+  expect lane.gaps() == [1, 2, 1, 0]
+  expect lane.remove(each(2..5)) == Removed { start: 2, end: 5, value: 'b' }
+  expect picture_of(lane) == "a......c." and lane.gaps() == [1, 6, 0]
+  _ = lane.remove(0)
+  expect lane.room_at_entrance() == 7
+}
+
+test "nothing is found or removed in a gap or off the lane" {
+  var lane = lane_of("a.bb")
+  position = each(-1, 1, 4, Int.max_value())
+  expect lane.get(position) is none and lane.remove(position) is none
+  expect picture_of(lane) == "a.bb"
+}
+
+test "a value can be changed where it stands" {
+  var lane = lane_of("aabb")
+  if edit lane.get(2) is some(letter) { letter = 'B' }
+  expect picture_of(lane) == "aaBB"
+}

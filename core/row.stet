@@ -56,3 +56,9 @@ pub fn Row.insert(edit self, gap: Gap, start: Distance, length: Length) {
   @gaps.insert(gap.index, gap.end - start - length)
   @lengths.insert(gap.index, length)
 }
+
+// Takes an item out. Its space and the gaps around it become one gap.
+pub fn Row.remove(edit self, index: Size) {
+  freed = @gaps.remove(index) + @lengths.remove(index)
+  @gaps[index] += freed
+}
