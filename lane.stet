@@ -6,18 +6,25 @@
 pub module
 
 import ./core/row { Gap, Row }
+import ./core/stop { Stop }
 
 pub type Distance = row.Distance
 pub type Length = row.Length
 
 // The values are in the row's order, with the one that's nearest to the exit first.
-pub type Lane<T: Owned> { row: Row, values: Deque<T> }
+pub type Lane<T: Owned> { row: Row, values: Deque<T>, exit: Stop }
+
+pub type Exit = open | closed
 
 // An item as it stands on the lane. It borrows its value from the lane.
 pub data Item<T: Owned> { start: Distance, end: Distance, value: read T }
 
 // An item that was taken off the lane, and where it stood.
 pub data Removed<T: Owned> { start: Distance, end: Distance, value: T }
+
+// An item that left by the exit. By the end of that advance, its front would have been `overshoot`
+// past the exit.
+pub data Departed<T: Owned> { length: Length, overshoot: Distance, value: T }
 
 // Why something can't go where it was asked to.
 pub type Refusal = off_lane | occupied
@@ -31,18 +38,45 @@ Refusal is Shown {
   }
 }
 
-pub fn Lane.new(length: Length) -> Lane<T> { Lane { row: Row(length), values: Deque() } }
+pub fn Lane.new(length: Length) -> Lane<T> {
+  empty = Row(length)
+  Lane { exit: Stop(empty, length), row: empty, values: Deque() }
+}
 
 pub fn Lane.length(self) -> Length { @row.length }
 
 // Returns the number of items.
 pub fn Lane.size(self) -> Size { @row.size() }
 
+// Moves each item forward by a distance, or as far as it can go, and returns those that left, in
+// the order that they left. An item leaves, whole, as soon as its front would pass an open exit.
+pub fn Lane.advance(edit self, distance: Distance, exit: Exit) -> List<Departed<T>> {
+  departed = if exit == :open { @depart(distance) } else { List<Departed<T>>() }
+
+  // No item that remains can get past the exit, so it no longer matters whether it's open.
+  @exit.advance(edit @row, @size(), distance)
+  departed
+}
+
+// Takes out the items that this distance would carry past an open exit.
+fn Lane.depart(edit self, distance: Distance) -> List<Departed<T>> {
+  var departed = List<Departed<T>>()
+  while @size() > 0 and @row.gaps[0] < distance {
+    overshoot = distance - @row.gaps[0]
+    departed.push(Departed { length: @row.lengths[0], overshoot, value: @values.remove(0) })
+    @row.remove(0)
+  }
+
+  @exit.note_removed(0, departed.size, @row.length - @row.gaps[0])
+  departed
+}
+
 // Puts an item on start..start + length. If it doesn't fit there, this fails and changes nothing.
 pub fn Lane.insert(edit self, start: Int, length: Length, take value: T) fails Refusal {
   gap = @gap_for(start, length)
   @row.insert(gap, start, length)
   @values.insert(gap.index, value)
+  @exit.note_inserted(gap.index, start + length)
 }
 
 // Says whether `insert` would succeed, so that you can ask before you give up a value.
@@ -64,6 +98,7 @@ pub fn Lane.remove(edit self, position: Int) -> Removed<T>? {
   index = gap.index - 1
   end = gap.end + @row.lengths[index]
   @row.remove(index)
+  @exit.note_removed(index, index + 1, gap.start)
   Removed { start: gap.end, end, value: @values.remove(index) }
 }
 

@@ -80,3 +80,42 @@ test "a value can be changed where it stands" {
   if edit lane.get(2) is some(letter) { letter = 'B' }
   expect picture_of(lane) == "aaBB"
 }
+
+test "items ride together, and then queue at a closed exit" {
+  var lane = lane_of("a..bb.c..")
+  for picture in [".a..bb.c.", "..a..bb.c", "...a..bbc", "....a.bbc", ".....abbc", ".....abbc"] {
+    expect lane.advance(1, :closed).is_empty()
+    expect picture_of(lane) == picture
+  }
+}
+
+test "an item leaves when its front passes the exit, and not when it touches it" {
+  var lane = lane_of("abbb..")
+  expect lane.advance(2, :open).is_empty() and lane.advance(0, :open).is_empty()
+  expect lane.advance(1, :open) == [Departed { length: 3, overshoot: 1, value: 'b' }]
+  expect picture_of(lane) == "...a.."
+}
+
+test "a queue leaves in order, at the lane's speed" {
+  var lane = lane_of("a.b..cc.d.")
+  _ = lane.advance(10, :closed)
+  expect lane.advance(3, :open).map(item => (item.value, item.overshoot)) == [('d', 3), ('c', 2)]
+  expect picture_of(lane) == "........ab"
+}
+
+test "a queue closes up again after a removal" {
+  var lane = lane_of("..abbcd")
+  _ = lane.advance(1, :closed)
+  _ = lane.remove(3)
+  _ = lane.advance(1, :closed)
+  expect picture_of(lane) == "...a.cd"
+}
+
+test "a queue catches up with an item that's inserted ahead of it" {
+  var lane = lane_of("abcccc")
+  _ = lane.advance(1, :closed)
+  _ = lane.remove(5)
+  lane.insert(5, 1, 'x')
+  _ = lane.advance(9, :closed)
+  expect picture_of(lane) == "...abx"
+}

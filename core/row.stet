@@ -62,3 +62,9 @@ pub fn Row.remove(edit self, index: Size) {
   freed = @gaps.remove(index) + @lengths.remove(index)
   @gaps[index] += freed
 }
+
+// Moves the items first..end forward together. The gap ahead of the first must have room for that.
+pub fn Row.slide(edit self, first: Size, end: Size, distance: Distance) {
+  @gaps[first] -= distance
+  @gaps[end] += distance
+}

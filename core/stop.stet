@@ -1,0 +1,67 @@
+// A line that items queue behind. It remembers enough about its queue that advancing never has to
+// search for the item at its head, or look again at gaps that have closed.
+
+import ./row { Distance, Row }
+
+pub type Stop {
+  pub readonly position: Distance,
+
+  // The first item whose front hasn't passed the stop, and where that front is. If every item has
+  // passed, they're the row's size and 0.
+  pub readonly head: Size,
+  head_front: Distance,
+
+  // The items head..queue_end touch each other. So apart from the head's own gap, the first that
+  // can still shrink is no earlier than this one.
+  queue_end: Size,
+}
+
+pub fn Stop.new(row: Row, position: Distance) -> Stop {
+  gap = row.gap_at(position)
+  Stop { position, head: gap.index, head_front: gap.start, queue_end: gap.index }
+}
+
+// Advances the items head..end. Those ahead of them must have been advanced already.
+pub fn Stop.advance(edit self, edit row: Row, end: Size, distance: Distance) {
+  if @head == end { return }
+
+  // They all move together, until the head meets the stop or the item ahead.
+  var moved = min(distance, min(@position - @head_front, row.gaps[@head]))
+  row.slide(@head, end, moved)
+  @head_front += moved
+  @queue_end = max(@queue_end, @head + 1)
+
+  // The rest of the distance closes the gaps behind the head, one after another.
+  while moved < distance and @queue_end < end {
+    step = min(distance - moved, row.gaps[@queue_end])
+    row.slide(@queue_end, end, step)
+    moved += step
+    if row.gaps[@queue_end] == 0 { @queue_end += 1 }
+  }
+}
+
+// Takes account of a new item, which has this index and this front.
+pub fn Stop.note_inserted(edit self, index: Size, front: Distance) {
+  if front > @position {
+    @head += 1
+    @queue_end += 1
+  } else if index == @head {
+    @head_front = front
+    @queue_end = @head
+  }
+}
+
+// Takes account of the removal of the items first..end, given the front of the one behind them.
+pub fn Stop.note_removed(edit self, first: Size, end: Size, next_front: Distance) {
+  count = end - first
+  if end <= @head {
+    @head -= count
+    @queue_end -= count
+  } else if first <= @head {
+    @head = first
+    @head_front = next_front
+    @queue_end = max(first, @queue_end - count)
+  } else {
+    @queue_end = min(@queue_end, first)
+  }
+}
