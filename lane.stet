@@ -11,8 +11,15 @@ import ./core/stop { Stop }
 pub type Distance = row.Distance
 pub type Length = row.Length
 
-// The values are in the row's order, with the one that's nearest to the exit first.
-pub type Lane<T: Owned> { row: Row, values: Deque<T>, exit: Stop }
+pub type Lane<T: Owned> {
+  row: Row,
+
+  // One for each of the row's items, in the same order.
+  values: Deque<T>,
+
+  // The exit, and then the gates, beginning with the nearest to it.
+  stops: List<Stop>,
+}
 
 pub type Exit = open | closed
 
@@ -27,20 +34,21 @@ pub data Removed<T: Owned> { start: Distance, end: Distance, value: T }
 pub data Departed<T: Owned> { length: Length, overshoot: Distance, value: T }
 
 // Why something can't go where it was asked to.
-pub type Refusal = off_lane | occupied
+pub type Refusal = off_lane | occupied | across_gate
 
 Refusal is Shown {
   fn text(self) -> Text {
     match self {
       :off_lane => "that reaches beyond an end of the lane"
       :occupied => "another item is in the way"
+      :across_gate => "the item would lie across a gate"
     }
   }
 }
 
 pub fn Lane.new(length: Length) -> Lane<T> {
   empty = Row(length)
-  Lane { exit: Stop(empty, length), row: empty, values: Deque() }
+  Lane { stops: [Stop(empty, length)], row: empty, values: Deque() }
 }
 
 pub fn Lane.length(self) -> Length { @row.length }
@@ -54,20 +62,33 @@ pub fn Lane.advance(edit self, distance: Distance, exit: Exit) -> List<Departed<
   departed = if exit == :open { @depart(distance) } else { List<Departed<T>>() }
 
   // No item that remains can get past the exit, so it no longer matters whether it's open.
-  @exit.advance(edit @row, @size(), distance)
+  for index in 0..@stops.size {
+    end = end_of_section(@stops, index, @row)
+    @stops[index].advance(edit @row, end, distance)
+  }
+
   departed
+}
+
+// A stop's section is the items that would meet it before any other. It ends where the next begins.
+fn end_of_section(stops: [Stop], index: Size, row: Row) -> Size {
+  if index + 1 < stops.size { stops[index + 1].head } else { row.size() }
 }
 
 // Takes out the items that this distance would carry past an open exit.
 fn Lane.depart(edit self, distance: Distance) -> List<Departed<T>> {
   var departed = List<Departed<T>>()
-  while @size() > 0 and @row.gaps[0] < distance {
+  past_every_gate = end_of_section(@stops, 0, @row)
+  while departed.size < past_every_gate and @row.gaps[0] < distance {
     overshoot = distance - @row.gaps[0]
     departed.push(Departed { length: @row.lengths[0], overshoot, value: @values.remove(0) })
     @row.remove(0)
   }
 
-  @exit.note_removed(0, departed.size, @row.length - @row.gaps[0])
+  for edit stop in @stops {
+    stop.note_removed(0, departed.size, @row.length - @row.gaps[0])
+  }
+
   departed
 }
 
@@ -76,7 +97,7 @@ pub fn Lane.insert(edit self, start: Int, length: Length, take value: T) fails R
   gap = @gap_for(start, length)
   @row.insert(gap, start, length)
   @values.insert(gap.index, value)
-  @exit.note_inserted(gap.index, start + length)
+  for edit stop in @stops { stop.note_inserted(gap.index, start + length) }
 }
 
 // Says whether `insert` would succeed, so that you can ask before you give up a value.
@@ -89,6 +110,7 @@ fn Lane.gap_for(self, start: Int, length: Length) -> Gap fails Refusal {
   if start < 0 or start > @length() - length { fail :off_lane }
   gap = @row.gap_at(start)
   if start + length > gap.end { fail :occupied }
+  if start + length > @stops[@stops_ahead_of(start) - 1].position { fail :across_gate }
   gap
 }
 
@@ -98,7 +120,7 @@ pub fn Lane.remove(edit self, position: Int) -> Removed<T>? {
   index = gap.index - 1
   end = gap.end + @row.lengths[index]
   @row.remove(index)
-  @exit.note_removed(index, index + 1, gap.start)
+  for edit stop in @stops { stop.note_removed(index, index + 1, gap.start) }
   Removed { start: gap.end, end, value: @values.remove(index) }
 }
 
@@ -113,6 +135,34 @@ fn Lane.gap_behind_item_at(self, position: Int) -> Gap? {
   if position < 0 or position >= @length() { return none }
   gap = @row.gap_at(position)
   if gap.end <= position { gap } else { none }
+}
+
+// Puts a gate at a position from 0 to the lane's length, unless there's one there already. No
+// item's front will pass it. An item whose front has already passed carries on.
+pub fn Lane.place_gate(edit self, position: Int) fails Refusal {
+  if position < 0 or position > @length() { fail :off_lane }
+  if not @has_gate(position) {
+    @stops.insert(@stops_ahead_of(position), Stop(@row, position))
+  }
+}
+
+// Takes away the gate at a position, and says whether there was one.
+pub fn Lane.remove_gate(edit self, position: Int) -> ignorable Bool {
+  if not @has_gate(position) { return false }
+  _ = @stops.remove(@stops_ahead_of(position))
+  true
+}
+
+pub fn Lane.has_gate(self, position: Int) -> Bool {
+  @stops.get(@stops_ahead_of(position)) is some(gate) and gate.position == position
+}
+
+// Returns the gates' positions, beginning with the nearest to the exit.
+pub fn Lane.gates(self) -> List<Distance> { @stops[1..].map(gate => gate.position) }
+
+// Counts the exit, and the gates that are beyond a position.
+fn Lane.stops_ahead_of(self, position: Int) -> Size {
+  1 + @stops[1..].partition_point(gate => gate.position > position)
 }
 
 // Returns every item, beginning with the nearest to the exit.

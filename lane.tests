@@ -119,3 +119,72 @@ test "a queue catches up with an item that's inserted ahead of it" {
   _ = lane.advance(9, :closed)
   expect picture_of(lane) == "...abx"
 }
+
+test "each gate holds its own queue, while the items past them leave" {
+  var lane = lane_of("a.b..c.d..e.")
+  lane.place_gate(4)
+  lane.place_gate(9)
+  expect lane.advance(50, :open).map(item => item.value) == ['e']
+  expect picture_of(lane) == "..ab...cd..."
+  expect lane.remove_gate(4)
+  _ = lane.advance(50, :open)
+  expect picture_of(lane) == ".....abcd..."
+}
+
+test "a gate that's placed across an item lets it go, and stops the next" {
+  var lane = lane_of("abbbb....")
+  lane.place_gate(3)
+  for picture in [".abbbb...", "..abbbb..", "..a.bbbb."] {
+    _ = lane.advance(1, :closed)
+    expect picture_of(lane) == picture
+  }
+}
+
+test "an item that's stuck across a gate blocks the one behind it" {
+  var lane = lane_of("a..bbbb")
+  lane.place_gate(5)
+  _ = lane.advance(9, :closed)
+  expect picture_of(lane) == "..abbbb"
+}
+
+test "a queue that a gate has parted joins up again without it" {
+  var lane = lane_of("..abcd")
+  _ = lane.advance(1, :closed)
+  lane.place_gate(4)
+  _ = lane.advance(1, :open)
+  expect picture_of(lane) == "..ab.c"
+  lane.remove_gate(4)
+  _ = lane.advance(1, :closed)
+  expect picture_of(lane) == "...abc"
+}
+
+test "an item fits on either side of a gate, but not across it" {
+  var lane = lane_of("....")
+  lane.place_gate(2)
+  expect lane.insert(1, 2, 'x') fails :across_gate
+  lane.insert(0, 2, 'a')
+  lane.insert(2, 2, 'b')
+  expect lane.advance(9, :open).size == 1 and picture_of(lane) == "aa.."
+}
+
+test "a position on the lane can have one gate, even at an end" {
+  var lane = lane_of("a...")
+  for position in [0, 4, 4] { lane.place_gate(position) }
+  expect lane.place_gate(each(-1, 5)) fails :off_lane
+  expect lane.gates() == [4, 0]
+  expect lane.advance(9, :open).is_empty() and picture_of(lane) == "...a"
+  expect lane.remove_gate(4)
+  expect not lane.remove_gate(4)
+  expect lane.advance(1, :open).size == 1
+}
+
+test "the largest lengths and distances don't overflow" {
+  most = Int.max_value()
+  var lane = Lane<Char>.new(most)
+  lane.insert(0, 1, 'a')
+  lane.insert(2, most - 3, 'b')
+  lane.place_gate(most - 2)
+  expect lane.advance(most, :closed).is_empty() and lane.gaps() == [0, 0, 2]
+  expect lane.advance(most, :open) == [Departed { length: most - 3, overshoot: most, value: 'b' }]
+  expect lane.remove(most - 3)?.value == 'a' and lane.gaps() == [most]
+}

@@ -1,5 +1,6 @@
-// A line that items queue behind. It remembers enough about its queue that advancing never has to
-// search for the item at its head, or look again at gaps that have closed.
+// A line that items queue behind, which is a gate or the exit. It remembers enough about its queue
+// that advancing never has to search for the item at its head, or look again at gaps that have
+// closed.
 
 import ./row { Distance, Row }
 
@@ -23,6 +24,8 @@ pub fn Stop.new(row: Row, position: Distance) -> Stop {
 
 // Advances the items head..end. Those ahead of them must have been advanced already.
 pub fn Stop.advance(edit self, edit row: Row, end: Size, distance: Distance) {
+  // A gate that has been placed inside the queue is about to part it.
+  @queue_end = min(@queue_end, end)
   if @head == end { return }
 
   // They all move together, until the head meets the stop or the item ahead.
