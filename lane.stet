@@ -149,7 +149,9 @@ pub fn Lane.place_gate(edit self, position: Int) fails Refusal {
 // Takes away the gate at a position, and says whether there was one.
 pub fn Lane.remove_gate(edit self, position: Int) -> ignorable Bool {
   if not @has_gate(position) { return false }
-  _ = @stops.remove(@stops_ahead_of(position))
+  index = @stops_ahead_of(position)
+  gate = @stops.remove(index)
+  @stops[index - 1].take_over(gate)
   true
 }
 

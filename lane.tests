@@ -158,6 +158,16 @@ test "a queue that a gate has parted joins up again without it" {
   expect picture_of(lane) == "...abc"
 }
 
+test "an item that moved behind one gate is stopped by the next when the first is removed" {
+  var lane = lane_of("a.......")
+  lane.place_gate(3)
+  lane.place_gate(5)
+  _ = lane.advance(2, :open)
+  lane.remove_gate(3)
+  _ = lane.advance(9, :open)
+  expect picture_of(lane) == "....a..."
+}
+
 test "an item fits on either side of a gate, but not across it" {
   var lane = lane_of("....")
   lane.place_gate(2)

@@ -7,9 +7,10 @@ import ./row { Distance, Row }
 pub type Stop {
   pub readonly position: Distance,
 
-  // The first item whose front hasn't passed the stop, and where that front is. If every item has
-  // passed, they're the row's size and 0.
+  // The first item whose front hasn't passed the stop, or the row's size if they all have.
   pub readonly head: Size,
+
+  // Where the head's front is. While the head is behind another stop, only that one keeps track.
   head_front: Distance,
 
   // The items head..queue_end touch each other. So apart from the head's own gap, the first that
@@ -41,6 +42,11 @@ pub fn Stop.advance(edit self, edit row: Row, end: Size, distance: Distance) {
     moved += step
     if row.gaps[@queue_end] == 0 { @queue_end += 1 }
   }
+}
+
+// Takes over from the stop behind this one, which is being removed.
+pub fn Stop.take_over(edit self, removed: Stop) {
+  if removed.head == @head { self = Stop { ..removed, position: @position } }
 }
 
 // Takes account of a new item, which has this index and this front.
