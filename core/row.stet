@@ -24,30 +24,22 @@ pub fn Row.new(length: Length) -> Row {
 
 pub fn Row.size(self) -> Size { @lengths.size }
 
-// Returns the gap that parts the items whose fronts are past a position from the rest. It walks
-// there from the nearer end of the row.
+// Returns the gap that parts the items whose fronts are past a position from the rest. It walks in
+// from both ends at once, since the end that's nearer may have far more items in the way.
 pub fn Row.gap_at(self, position: Distance) -> Gap {
-  if position > @length / 2 { @walk_from_exit(position) } else { @walk_from_entrance(position) }
-}
+  var first = 0, end: Int = @length
+  var last: Int = @size(), start = 0
+  loop {
+    first_front = end - @gaps[first]
+    if first_front <= position { return Gap { index: first, start: first_front, end } }
+    end = first_front - @lengths[first]
+    first += 1
 
-fn Row.walk_from_exit(self, position: Distance) -> Gap {
-  var index = 0, end: Int = @length
-  while end - @gaps[index] > position {
-    end -= @gaps[index] + @lengths[index]
-    index += 1
+    last_front = start + @gaps[last] + @lengths[last - 1]
+    if last_front > position { return Gap { index: last, start, end: start + @gaps[last] } }
+    start = last_front
+    last -= 1
   }
-
-  Gap { index, start: end - @gaps[index], end }
-}
-
-fn Row.walk_from_entrance(self, position: Distance) -> Gap {
-  var index: Int = @size(), start = 0
-  while index > 0 and start + @gaps[index] + @lengths[index - 1] <= position {
-    start += @gaps[index] + @lengths[index - 1]
-    index -= 1
-  }
-
-  Gap { index, start, end: start + @gaps[index] }
 }
 
 // Puts an item inside a gap, which becomes the two gaps around it.
