@@ -6,20 +6,13 @@
 pub module
 
 import ./core/row { Gap, Row }
-import ./core/stop { Stop }
+import ./core/stops { Stops }
 
 pub type Distance = row.Distance
 pub type Length = row.Length
 
-pub type Lane<T: Owned> {
-  row: Row,
-
-  // One for each of the row's items, in the same order.
-  values: Deque<T>,
-
-  // The exit, and then the gates, beginning with the nearest to it.
-  stops: List<Stop>,
-}
+// There's a value for each of the row's items, in the same order.
+pub type Lane<T: Owned> { row: Row, values: Deque<T>, stops: Stops }
 
 pub type Exit = open | closed
 
@@ -48,7 +41,7 @@ Refusal is Shown {
 
 pub fn Lane.new(length: Length) -> Lane<T> {
   empty = Row(length)
-  Lane { stops: [Stop(empty, length)], row: empty, values: Deque() }
+  Lane { stops: Stops(empty), row: empty, values: Deque() }
 }
 
 pub fn Lane.length(self) -> Length { @row.length }
@@ -62,33 +55,21 @@ pub fn Lane.advance(edit self, distance: Distance, exit: Exit) -> List<Departed<
   departed = if exit == :open { @depart(distance) } else { List<Departed<T>>() }
 
   // No item that remains can get past the exit, so it no longer matters whether it's open.
-  for index in 0..@stops.size {
-    end = end_of_section(@stops, index, @row)
-    @stops[index].advance(edit @row, end, distance)
-  }
-
+  @stops.advance(edit @row, distance)
   departed
-}
-
-// A stop's section is the items that would meet it before any other. It ends where the next begins.
-fn end_of_section(stops: [Stop], index: Size, row: Row) -> Size {
-  if index + 1 < stops.size { stops[index + 1].head } else { row.size() }
 }
 
 // Takes out the items that this distance would carry past an open exit.
 fn Lane.depart(edit self, distance: Distance) -> List<Departed<T>> {
   var departed = List<Departed<T>>()
-  past_every_gate = end_of_section(@stops, 0, @row)
+  past_every_gate = @stops.count_past_every_gate(@row)
   while departed.size < past_every_gate and @row.gaps[0] < distance {
     overshoot = distance - @row.gaps[0]
     departed.push(Departed { length: @row.lengths[0], overshoot, value: @values.remove(0) })
     @row.remove(0)
   }
 
-  for edit stop in @stops {
-    stop.note_removed(0, departed.size, @row.length - @row.gaps[0])
-  }
-
+  @stops.note_removed(0, departed.size, @row.length - @row.gaps[0])
   departed
 }
 
@@ -97,7 +78,7 @@ pub fn Lane.insert(edit self, start: Int, length: Length, take value: T) fails R
   gap = @gap_for(start, length)
   @row.insert(gap, start, length)
   @values.insert(gap.index, value)
-  for edit stop in @stops { stop.note_inserted(gap.index, start + length) }
+  @stops.note_inserted(gap.index, start + length)
 }
 
 // Says whether `insert` would succeed, so that you can ask before you give up a value.
@@ -110,7 +91,7 @@ fn Lane.gap_for(self, start: Int, length: Length) -> Gap fails Refusal {
   if start < 0 or start > @length() - length { fail :off_lane }
   gap = @row.gap_at(start)
   if start + length > gap.end { fail :occupied }
-  if start + length > @stops[@stops_ahead_of(start) - 1].position { fail :across_gate }
+  if @stops.has_gate_between(start, start + length) { fail :across_gate }
   gap
 }
 
@@ -120,7 +101,7 @@ pub fn Lane.remove(edit self, position: Int) -> Removed<T>? {
   index = gap.index - 1
   end = gap.end + @row.lengths[index]
   @row.remove(index)
-  for edit stop in @stops { stop.note_removed(index, index + 1, gap.start) }
+  @stops.note_removed(index, index + 1, gap.start)
   Removed { start: gap.end, end, value: @values.remove(index) }
 }
 
@@ -141,31 +122,16 @@ fn Lane.gap_behind_item_at(self, position: Int) -> Gap? {
 // item's front will pass it. An item whose front has already passed carries on.
 pub fn Lane.place_gate(edit self, position: Int) fails Refusal {
   if position < 0 or position > @length() { fail :off_lane }
-  if not @has_gate(position) {
-    @stops.insert(@stops_ahead_of(position), Stop(@row, position))
-  }
+  @stops.place_gate(@row, position)
 }
 
 // Takes away the gate at a position, and says whether there was one.
-pub fn Lane.remove_gate(edit self, position: Int) -> ignorable Bool {
-  if not @has_gate(position) { return false }
-  index = @stops_ahead_of(position)
-  gate = @stops.remove(index)
-  @stops[index - 1].take_over(gate)
-  true
-}
+pub fn Lane.remove_gate(edit self, position: Int) -> ignorable Bool { @stops.remove_gate(position) }
 
-pub fn Lane.has_gate(self, position: Int) -> Bool {
-  @stops.get(@stops_ahead_of(position)) is some(gate) and gate.position == position
-}
+pub fn Lane.has_gate(self, position: Int) -> Bool { @stops.has_gate(position) }
 
 // Returns the gates' positions, beginning with the nearest to the exit.
-pub fn Lane.gates(self) -> List<Distance> { @stops[1..].map(gate => gate.position) }
-
-// Counts the exit, and the gates that are beyond a position.
-fn Lane.stops_ahead_of(self, position: Int) -> Size {
-  1 + @stops[1..].partition_point(gate => gate.position > position)
-}
+pub fn Lane.gates(self) -> List<Distance> { @stops.gates() }
 
 // Returns every item, beginning with the nearest to the exit.
 pub fn Lane.items(self) -> List<Item<T>> { @items_in(0, @length()) }
