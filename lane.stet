@@ -13,6 +13,8 @@ pub type Length = row.Length
 
 // There's a value for each of the row's items, in the same order.
 pub type Lane<T: Owned> { row: Row, values: Deque<T>, stops: Stops }
+  claim @values.size == @row.size()
+  claim @stops.describes(@row)
 
 pub type Exit = open | closed
 
@@ -64,6 +66,8 @@ fn Lane.depart(edit self, distance: Distance) -> List<Departed<T>> {
   var departed = List<Departed<T>>()
   past_every_gate = @stops.count_past_every_gate(@row)
   while departed.size < past_every_gate and @row.gaps[0] < distance {
+    invariant @row.has_lost(old @row, 0, departed.size) and @values.size == @row.size()
+
     overshoot = distance - @row.gaps[0]
     departed.push(Departed { length: @row.lengths[0], overshoot, value: @values.remove(0) })
     @row.remove(0)
@@ -88,6 +92,10 @@ pub fn Lane.fits(self, start: Int, length: Length) -> Bool {
 }
 
 fn Lane.gap_for(self, start: Int, length: Length) -> Gap fails Refusal {
+  claim if succeeds {
+    @row.has(result) and result.start <= start and start + length <= result.end
+  }
+
   if start < 0 or start > @length() - length { fail :off_lane }
   gap = @row.gap_at(start)
   if start + length > gap.end { fail :occupied }
