@@ -24,7 +24,10 @@ pub fn Stops.advance(edit self, edit row: Row, distance: Distance) {
   proved require @describes(row)
   claim @describes(row) and @stands_as(old self)
   claim only_moved(old row, row, 0, row.size(), distance)
-  claim every i in 0..@list.size { @list[i].head == old @list[i].head }
+  claim every i in 0..row.size() {
+    every position in (old row).front(i)..row.front(i) { not (old self).is_gate(position) }
+  }
+
   claim every i in 0..row.size() { (old self).went_or_is_blocked(old row, row, i, distance) }
 
   for index in 0..@list.size {
@@ -43,7 +46,16 @@ pub fn Stops.advance(edit self, edit row: Row, distance: Distance) {
   }
 }
 
-pub fn Stops.count_past_every_gate(self, row: Row) -> Size { @end_of_section(0, row) }
+pub fn Stops.count_past_every_gate(self, row: Row) -> Size {
+  proved require @describes(row)
+  claim result <= row.size()
+  claim every i in 0..row.size() {
+    (i >= result) == any position in row.front(i)..row.length + 1 { @is_gate(position) }
+  }
+
+  prove @list.size == 1 or @is_gate(@list[1].position)
+  @end_of_section(0, row)
+}
 
 fn Stops.end_of_section(self, index: Size, row: Row) -> Size {
   if index + 1 < @list.size { @list[index + 1].head } else { row.size() }
@@ -141,7 +153,11 @@ pub fn Stops.has_gate_between(self, start: Int, end: Int) -> Bool {
   index > 0 and @list[index].position < end
 }
 
-pub fn Stops.gates(self) -> List<Distance> { @list[1..].map(gate => gate.position) }
+pub fn Stops.gates(self) -> List<Distance> {
+  claim every position: Int { result.any(gate => gate == position) == @is_gate(position) }
+
+  @list[1..].map(gate => gate.position)
+}
 
 // Counts the exit, and the gates that are beyond a position.
 fn Stops.count_ahead_of(self, position: Int) -> Size {
