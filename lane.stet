@@ -283,3 +283,13 @@ pub fn Lane.room_at_entrance(self) -> Distance {
   proof is_in_order(@row)
   @row.gaps[@size()]
 }
+
+// Every item is wholly on the lane, and wholly behind those that are listed before it.
+pub proof fn items_never_overlap<T: Owned>(lane: Lane<T>) {
+  claim every i in 0..lane.size() { 0 <= lane.start_of(i) < lane.end_of(i) <= lane.length() }
+  claim every i in 0..lane.size() {
+    every ahead in 0..i { lane.end_of(i) <= lane.start_of(ahead) }
+  }
+
+  is_in_order(lane.row)
+}
