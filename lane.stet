@@ -5,6 +5,8 @@
 
 pub module
 
+must only panic explicitly
+
 part terms
 
 import ./core/row { Gap, Row, is_in_order }
@@ -59,6 +61,7 @@ pub fn Lane.size(self) -> Size { @row.size() }
 // Moves each item forward by a distance, or as far as it can go, and returns those that left, in
 // the order that they left. An item leaves, whole, as soon as its front would pass an open exit.
 pub fn Lane.advance(edit self, distance: Distance, exit: Exit) -> List<Departed<T>> {
+  claim terminates
   claim @has_advanced(old self, distance, exit) and @size() + result.size == (old self).size()
   claim every i, item in result { (old self).departs_as(i, item, distance) }
 

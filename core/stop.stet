@@ -17,6 +17,7 @@ pub type Stop {
   // can still shrink is no earlier than this one.
   pub readonly queue_end: Size,
 }
+  claim @head <= @queue_end
 
 pub fn Stop.new(row: Row, position: Distance) -> Stop {
   claim result.position == position and result.describes(row, -1)
@@ -98,6 +99,7 @@ pub fn Stop.note_inserted(edit self, index: Size, front: Distance) {
 
 // Takes account of the removal of the items first..end, given the front of the one behind them.
 pub fn Stop.note_removed(edit self, first: Size, end: Size, next_front: Distance) {
+  proved require first <= end
   claim @position == old @position
   claim every before: Row, after: Row, next: Int {
     if (old self).describes(before, next)

@@ -86,6 +86,7 @@ pub fn Stops.note_inserted(edit self, index: Size, front: Distance) {
 }
 
 pub fn Stops.note_removed(edit self, first: Size, end: Size, next_front: Distance) {
+  proved require first <= end
   claim @stands_as(old self)
   claim every before: Row, after: Row {
     if (old self).describes(before)
