@@ -198,3 +198,21 @@ test "the largest lengths and distances don't overflow" {
   expect lane.advance(most, :open) == [Departed { length: most - 3, overshoot: most, value: 'b' }]
   expect lane.remove(most - 3)?.value == 'a' and lane.gaps() == [most]
 }
+
+// If each advance visited the riding or the queued items, this would run far past its time limit.
+test "advancing does no work for items that ride along or stand in a queue" {
+  count = 200_000
+  var lane = Lane<Int>.new(6 * count)
+  for id in reverse 0..count { lane.insert(2 * id, 1, id) }
+  lane.place_gate(4 * count)
+  for _ in 0..4 * count { _ = lane.advance(1, :open) }
+  expect lane.room_at_entrance() == 3 * count
+
+  lane.remove_gate(4 * count)
+  var left = 0
+  for tick in 0..4 * count {
+    left += lane.advance(1, if tick % 2 == 0 { :open } else { :closed }).size
+  }
+
+  expect left == count and lane.gaps() == [6 * count]
+}
