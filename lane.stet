@@ -73,11 +73,9 @@ pub fn Lane.advance(edit self, distance: Distance, exit: Exit) -> List<Departed<
   @stops.advance(edit @row, distance)
   proof {
     is_in_order(@row)
-    is_in_order(remaining.row)
     is_in_order(old @row)
   }
 
-  prove every i in 0..@size() { not remaining.has_gate_in(remaining.end_of(i), @end_of(i)) }
   prove every i in 0..@size() { @has_carried(i, remaining, i, distance) }
   prove every i in 0..@size() { @has_carried(i, old self, i + departed.size, distance) }
   departed
@@ -96,7 +94,6 @@ fn Lane.depart(edit self, distance: Distance) -> List<Departed<T>> {
   while departed.size < past_every_gate and @row.gaps[0] < distance {
     invariant @row.has_lost(old @row, 0, departed.size) and @values.size == @row.size()
     invariant every i in 0..@values.size { identical(@values[i], old @values[i + departed.size]) }
-    invariant every i in 0..departed.size { (old self).would_leave(i, distance) }
     invariant every i, item in departed { (old self).departs_as(i, item, distance) }
 
     proof is_in_order(@row)
@@ -283,7 +280,6 @@ pub fn Lane.gaps(self) -> List<Distance> {
 pub fn Lane.room_at_entrance(self) -> Distance {
   claim result == @limit_of(@size())
 
-  proof is_in_order(@row)
   @row.gaps[@size()]
 }
 
@@ -293,6 +289,4 @@ pub proof fn items_never_overlap<T: Owned>(lane: Lane<T>) {
   claim every i in 0..lane.size() {
     every ahead in 0..i { lane.end_of(i) <= lane.start_of(ahead) }
   }
-
-  is_in_order(lane.row)
 }

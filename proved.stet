@@ -30,18 +30,7 @@ pub fn two_steps_equal_one(
 
   proof advances_add_up(start, halfway, twice, a, b, exit)
   proof advance_has_one_outcome(start, twice, once, a + b, exit)
-  prove twice.has_same_gates(once) and all.size == early.size + late.size
-  prove every i, item in early {
-    start.departs_as(i, item, a) and start.departs_as(i, all[i], a + b)
-  }
-
   proof blocked_items_stay(start, halfway, twice, a, b, exit, halfway.size())
-  prove every i in 0..late.size { all[early.size + i] == late[i] } by {
-    prove halfway.has_carried(i, start, i + early.size, a)
-    prove halfway.end_of(i) == start.end_of(i + early.size) + a
-    prove halfway.departs_as(i, late[i], b)
-    prove start.departs_as(early.size + i, all[early.size + i], a + b)
-  }
 
   proof_only(
     twice.has_same_items(once)
@@ -53,8 +42,7 @@ pub fn two_steps_equal_one(
           and all[i].length == item.length
           and all[i].overshoot == item.overshoot + b
       })
-      and every i,
-    item in late { all[early.size + i] == item },
+      and every i in 0..late.size { all[early.size + i] == late[i] },
   )
 }
 
@@ -134,9 +122,6 @@ proof fn advance_has_one_outcome(
   require one.has_advanced(start, distance, exit), other.has_advanced(start, distance, exit)
   claim one.has_same_items(other)
 
-  left = start.size() - max(one.size(), other.size())
-  prove left == start.size() or exit == :closed or not start.would_leave(left, distance)
-  prove one.size() == other.size()
   fronts_agree(start, one, other, distance, exit, one.size())
 }
 
@@ -159,6 +144,5 @@ proof fn fronts_agree(
     items_never_overlap(one)
     items_never_overlap(other)
     prove one.limit_of(last) == other.limit_of(last)
-    prove one.end_of(last) == other.end_of(last)
   }
 }

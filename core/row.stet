@@ -174,7 +174,6 @@ proof fn moves_as_one(before: Row, after: Row, first: Int, end: Int, offset: Int
   if end > first + 1 {
     moves_as_one(before, after, first, end - 1, offset)
     prove after.gap_end(end - 1) == after.rear(end - 2)
-    prove before.gap_end(end - 1 + offset) == before.rear(end - 2 + offset)
   }
 }
 

@@ -57,6 +57,8 @@ pub fn Stop.advance(edit self, edit row: Row, end: Size, distance: Distance) {
     invariant @head_front == (old row).front(@head) + distance
       or row.gaps[@head] == 0
       or @head_front == @position
+
+    // The queue has closed up, and all that's behind it has moved as one.
     invariant every i in @head + 1..@queue_end { row.gaps[i] == 0 }
     invariant every i in @queue_end..end { row.front(i) == (old row).front(i) + moved }
     decreases (end - @queue_end, distance - moved)

@@ -71,18 +71,7 @@ pub fn Stops.note_inserted(edit self, index: Size, front: Distance) {
     }
   }
 
-  for done in 0..@list.size {
-    invariant @stands_as(old self) and every i in done..@list.size { @list[i] == old @list[i] }
-    invariant every before: Row, after: Row {
-      if (old self).describes(before)
-          and after.has_gained(before, index)
-          and after.front(index) == front {
-        every i in 0..done { @list[i].describes(after, (old self).position_behind(i)) }
-      }
-    }
-
-    @list[done].note_inserted(index, front)
-  }
+  for edit stop in @list { stop.note_inserted(index, front) }
 }
 
 pub fn Stops.note_removed(edit self, first: Size, end: Size, next_front: Distance) {
@@ -96,18 +85,7 @@ pub fn Stops.note_removed(edit self, first: Size, end: Size, next_front: Distanc
     }
   }
 
-  for done in 0..@list.size {
-    invariant @stands_as(old self) and every i in done..@list.size { @list[i] == old @list[i] }
-    invariant every before: Row, after: Row {
-      if (old self).describes(before)
-          and after.has_lost(before, first, end)
-          and after.front(first) == next_front {
-        every i in 0..done { @list[i].describes(after, (old self).position_behind(i)) }
-      }
-    }
-
-    @list[done].note_removed(first, end, next_front)
-  }
+  for edit stop in @list { stop.note_removed(first, end, next_front) }
 }
 
 pub fn Stops.place_gate(edit self, row: Row, position: Distance) {
@@ -124,8 +102,6 @@ pub fn Stops.remove_gate(edit self, position: Int) -> Bool {
   claim result == (old self).is_gate(position)
   claim every row: Row {
     if (old self).describes(row) { @describes(row) }
-  } by {
-    heads_are_in_order(old self, row)
   }
 
   claim every other: Int {
@@ -211,6 +187,4 @@ proof fn heads_are_in_order(stops: Stops, row: Row) {
   claim every i in 0..stops.list.size {
     every j in 0..i { stops.list[j].head <= stops.list[i].head }
   }
-
-  is_in_order(row)
 }
