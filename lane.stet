@@ -5,8 +5,6 @@
 
 pub module
 
-must only panic explicitly
-
 part terms
 
 import ./core/row { Gap, Row, is_in_order }
@@ -61,6 +59,7 @@ pub fn Lane.size(self) -> Size { @row.size() }
 // Moves each item forward by a distance, or as far as it can go, and returns those that left, in
 // the order that they left. An item leaves, whole, as soon as its front would pass an open exit.
 pub fn Lane.advance(edit self, distance: Distance, exit: Exit) -> List<Departed<T>> {
+  claim never panics
   claim terminates
   claim @has_advanced(old self, distance, exit) and @size() + result.size == (old self).size()
   claim every i, item in result { (old self).departs_as(i, item, distance) }
@@ -111,6 +110,7 @@ fn Lane.depart(edit self, distance: Distance) -> List<Departed<T>> {
 
 // Puts an item on start..start + length. If it doesn't fit there, this fails and changes nothing.
 pub fn Lane.insert(edit self, start: Int, length: Length, take value: T) fails Refusal {
+  claim never panics
   claim succeeds == (old self).is_free(start, start + length)
   claim if fails { identical(self, old self) }
   claim @length() == (old self).length() and @has_same_gates(old self)
@@ -129,6 +129,7 @@ pub fn Lane.insert(edit self, start: Int, length: Length, take value: T) fails R
 
 // Says whether `insert` would succeed, so that you can ask before you give up a value.
 pub fn Lane.fits(self, start: Int, length: Length) -> Bool {
+  claim never panics
   claim result == @is_free(start, start + length)
 
   _ = @gap_for(start, length) catch _ { return false }
@@ -151,6 +152,7 @@ fn Lane.gap_for(self, start: Int, length: Length) -> Gap fails Refusal {
 
 // Takes out the item that covers a position, if there is one. The others stay where they are.
 pub fn Lane.remove(edit self, position: Int) -> Removed<T>? {
+  claim never panics
   claim @length() == (old self).length() and @has_same_gates(old self)
   claim (result is none) == (old self).is_vacant(position, position + 1)
   claim if result is some(item) {
@@ -197,6 +199,7 @@ fn Lane.gap_behind_item_at(self, position: Int) -> Gap? {
 // Puts a gate at a position from 0 to the lane's length, unless there's one there already. No
 // item's front will pass it. An item whose front has already passed carries on.
 pub fn Lane.place_gate(edit self, position: Int) fails Refusal {
+  claim never panics
   claim succeeds == (0 <= position <= @length())
   claim @has_same_items(old self)
   claim every other: Int {
@@ -209,6 +212,7 @@ pub fn Lane.place_gate(edit self, position: Int) fails Refusal {
 
 // Takes away the gate at a position, and says whether there was one.
 pub fn Lane.remove_gate(edit self, position: Int) -> ignorable Bool {
+  claim never panics
   claim result == (old self).is_gate(position)
   claim @has_same_items(old self)
   claim every other: Int {
@@ -219,6 +223,7 @@ pub fn Lane.remove_gate(edit self, position: Int) -> ignorable Bool {
 }
 
 pub fn Lane.has_gate(self, position: Int) -> Bool {
+  claim never panics
   claim result == @is_gate(position)
 
   @stops.has_gate(position)
@@ -240,6 +245,7 @@ pub fn Lane.items(self) -> List<Item<T>> {
 // Returns the items that cover any part of start..end, beginning with the nearest to the exit. The
 // stretch may reach beyond the lane.
 pub fn Lane.items_in(self, start: Int, end: Int) -> List<Item<T>> {
+  claim never panics
   claim any first in 0..=@size() { @lists_stretch(result, first, start, end) }
 
   var found = List<Item<T>>()
@@ -268,6 +274,7 @@ pub fn Lane.items_in(self, start: Int, end: Int) -> List<Item<T>> {
 
 // Returns the free space ahead of each of `items()`, and then the room at the entrance.
 pub fn Lane.gaps(self) -> List<Distance> {
+  claim never panics
   claim result.size == @size() + 1 and result[@size()] == @room_at_entrance()
   claim every i in 0..@size() { result[i] == @limit_of(i) - @end_of(i) }
   claim range_list(0, @size()).sum(i => @end_of(i) - @start_of(i)) + result.sum() == @length()
@@ -278,6 +285,7 @@ pub fn Lane.gaps(self) -> List<Distance> {
 
 // Returns the free space between the entrance and the last item, or the exit if there are no items.
 pub fn Lane.room_at_entrance(self) -> Distance {
+  claim never panics
   claim result == @limit_of(@size())
 
   @row.gaps[@size()]
