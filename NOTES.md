@@ -12,4 +12,11 @@
 4. An insertion succeeds exactly where the whole item fits, and moves nothing else.
 5. No item's front passes a gate or a closed exit.
 6. Every item moves the whole distance, unless something blocks it.
-7. Advancing does no work for items that just ride along or stand in a queue.
+7. Advancing doesn't keep visiting the items that just ride along or stand in a queue.
+
+## Other rules
+- A gate can be anywhere from 0 to the lane's length. One at the length holds items even when the exit is open.
+- Placing a gate where there's one already changes nothing, so one removal opens it.
+- An item whose front is exactly at a gate is held by it. An inserted item may touch a gate on either side.
+- If an insertion has several faults, it reports the first of `:off_lane`, `:occupied` and `:across_gate`.
+- A stretch that's empty, backward or off the lane holds no items, and asking about one isn't an error.
