@@ -1,3 +1,5 @@
+import random { Rng }
+
 // Builds a lane from a picture, whose entrance is on the left. A run of one letter is an item.
 fn lane_of(picture: Str) -> Lane<Char> {
   var lane = Lane<Char>.new(picture.size), start = 0
@@ -215,4 +217,70 @@ test "advancing does no work for items that ride along or stand in a queue" {
   }
 
   expect left == count and lane.gaps() == [6 * count]
+}
+
+// Makes one call at random, on a lane that's large enough to have several chunks.
+fn disturb(edit lane: Lane<Int>, id: Int, edit rng: Rng) {
+  position = rng.below(lane.length())
+  gate = lane.length() * rng.below(5) / 4
+  match rng.below(12) {
+    0 => _ = lane.advance(rng.below(8), :open)
+    1 => _ = lane.advance(rng.below(40), :closed)
+    2 => _ = lane.remove(position)
+    3 if rng.below(5) == 0 => if not lane.remove_gate(gate) { lane.place_gate(gate) }
+    else => lane.insert(position, 1 + rng.below(2), id) catch _ {}
+  }
+}
+
+fn busy_lane(seed: u32) -> Lane<Int> {
+  var rng = random.new(seed), lane = Lane<Int>.new(1 + rng.below(600))
+  for id in 0..rng.below(1000) { disturb(edit lane, id, edit rng) }
+  lane
+}
+
+test "what a lane remembers is true after every call" (seed: u32) {
+  var rng = random.new(seed), lane = busy_lane(seed)
+  for id in 0..200 {
+    disturb(edit lane, id, edit rng)
+    expect lane.row.is_consistent()
+  }
+}
+
+test "items never overlap, and lengths and gaps add up to the lane's length" (seed: u32) {
+  lane = busy_lane(seed)
+  var limit = lane.length()
+  for item in lane.items() {
+    expect 0 <= item.start < item.end <= limit
+    limit = item.start
+  }
+
+  expect lane.items().sum(item => item.end - item.start) + lane.gaps().sum() == lane.length()
+}
+
+test "get finds the item that covers a position, and nothing elsewhere" (seed: u32) {
+  lane = busy_lane(seed)
+  items = lane.items()
+  for position in -1..=lane.length() {
+    expect lane.get(position) == items.first_where(item => item.start <= position < item.end)?.value
+  }
+}
+
+test "advancing in two steps equals advancing once" (seed: u32, a: u8, b: u8, exit: Exit) {
+  var twice = busy_lane(seed), once = copy twice
+  early = twice.advance(a, exit).map(item => Departed { ..item, overshoot: item.overshoot + b })
+  expect early + twice.advance(b, exit) == once.advance(Int(a) + b, exit)
+  expect twice.items() == once.items() and twice.gates() == once.gates()
+}
+
+test "the odometer starts again before it overflows, and items are still found" {
+  most = Int.max_value()
+  var lane = Lane<Int>.new(most)
+  for id in 0..400 { lane.insert(most / 2 - 2 * id, 1, id) }
+  lane.place_gate(most / 2 - 400)
+  for _ in 0..5 {
+    _ = lane.advance(most / 3 + each(0, 1), :closed)
+    expect lane.row.is_consistent()
+  }
+
+  expect lane.get(most - 100) == 99 and lane.get(most / 2 - 500) == 300
 }

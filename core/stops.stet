@@ -1,190 +1,105 @@
-// A row's exit and gates. They divide its items into sections: a stop's section is the items that
-// would meet it before any other.
+// The lines that items queue behind, which are the exit and the gates. They divide the items into
+// sections: a stop's section is the items that would meet it before any other. Each remembers
+// enough that advancing never has to search for its first item, or look again at gaps that have
+// closed.
 
-import ./row { Distance, Row, is_in_order }
-import ./stop { Stop, only_moved }
+import ./chunk { Distance, capacity }
 
-// The exit is first, and then the gates, beginning with the nearest to it.
-pub type Stops { list: List<Stop> }
-  claim @list.size >= 1
-  claim every i in 1..@list.size {
-    @list[i].position <= @list[0].position
-      and every j in 1..i { @list[i].position < @list[j].position }
-  }
+// Where an item is stored, as a chunk's index and a slot in one number. Places are in the items'
+// order, from 0 for the nearest to the exit. The slot after the last item's stands for the
+// entrance.
+pub type Place = Size
 
-pub fn Stops.new(row: Row) -> Stops {
-  claim result.describes(row)
-  claim every position: Int { not result.is_gate(position) }
+// A slot can be `capacity` itself, when it stands for the entrance.
+const stride = 2 * capacity
 
-  Stops { list: [Stop(row, row.length)] }
+pub inline fn place_of(index: Size, slot: Size) -> Place { index * stride + slot }
+pub inline fn index_of(place: Place) -> Size { place / stride }
+pub inline fn slot_of(place: Place) -> Size { place % stride }
+
+// The items at the head of a section that are known to touch each other.
+pub data Queue {
+  // The first item after them. Apart from the head's, its gap is the first that can still shrink.
+  end: Place,
+
+  // How much less the queue has moved than the lane's odometer says.
+  lag: Distance = 0,
 }
 
-// Advances every item, with the exit closed.
-pub fn Stops.advance(edit self, edit row: Row, distance: Distance) {
-  proved require @describes(row)
-  claim @describes(row) and @stands_as(old self)
-  claim only_moved(old row, row, 0, row.size(), distance)
-  claim every i in 0..row.size() {
-    every position in (old row).front(i)..row.front(i) { not (old self).is_gate(position) }
-  }
+pub data Gate {
+  position: Distance,
 
-  claim every i in 0..row.size() { (old self).went_or_is_blocked(old row, row, i, distance) }
+  // The first item whose front hasn't passed the gate, or the entrance if they all have.
+  head: Place,
 
-  for index in 0..@list.size {
-    invariant @stands_as(old self)
-    invariant every i in 0..@list.size { @list[i].head == old @list[i].head }
-    invariant @describes(row)
-    invariant only_moved(old row, row, 0, @start_of_section(index, row), distance)
-    invariant every i in 0..index { @list[i].queue_end <= @start_of_section(index, row) }
-    invariant every i in 0..@start_of_section(index, row) {
-      (old self).went_or_is_blocked(old row, row, i, distance)
-    }
-
-    proof heads_are_in_order(self, row)
-    end = @end_of_section(index, row)
-    @list[index].advance(edit row, end, distance)
-  }
+  // Where the head's front is. While the head is behind another gate, only that one keeps track.
+  head_front: Distance,
+  queue: Queue,
 }
 
-pub fn Stops.count_past_every_gate(self, row: Row) -> Size {
-  proved require @describes(row)
-  claim result <= row.size()
-  claim every i in 0..row.size() {
-    (i >= result) == any position in row.front(i)..row.length + 1 { @is_gate(position) }
-  }
+// The gates begin with the nearest to the exit. The head of the exit's queue is always place 0.
+pub data Stops { gates: List<Gate> = [], exit: Queue = Queue { end: 0 } }
 
-  prove @list.size == 1 or @is_gate(@list[1].position)
-  @end_of_section(0, row)
-}
-
-fn Stops.end_of_section(self, index: Size, row: Row) -> Size {
-  if index + 1 < @list.size { @list[index + 1].head } else { row.size() }
-}
-
-pub fn Stops.note_inserted(edit self, index: Size, front: Distance) {
-  claim @stands_as(old self)
-  claim every before: Row, after: Row {
-    if (old self).describes(before)
-        and after.has_gained(before, index)
-        and after.front(index) == front {
-      @describes(after)
-    }
-  }
-
-  for edit stop in @list { stop.note_inserted(index, front) }
-}
-
-pub fn Stops.note_removed(edit self, first: Size, end: Size, next_front: Distance) {
-  proved require first <= end
-  claim @stands_as(old self)
-  claim every before: Row, after: Row {
-    if (old self).describes(before)
-        and after.has_lost(before, first, end)
-        and after.front(first) == next_front {
-      @describes(after)
-    }
-  }
-
-  for edit stop in @list { stop.note_removed(first, end, next_front) }
-}
-
-pub fn Stops.place_gate(edit self, row: Row, position: Distance) {
-  proved require @describes(row) and position <= row.length
-  claim @describes(row)
-  claim every other: Int {
-    @is_gate(other) == (other == position or (old self).is_gate(other))
-  }
-
-  if not @has_gate(position) { @list.insert(@count_ahead_of(position), Stop(row, position)) }
-}
-
-pub fn Stops.remove_gate(edit self, position: Int) -> Bool {
-  claim result == (old self).is_gate(position)
-  claim every row: Row {
-    if (old self).describes(row) { @describes(row) }
-  }
-
-  claim every other: Int {
-    @is_gate(other) == (other != position and (old self).is_gate(other))
-  }
-
-  if not @has_gate(position) { return false }
-  index = @count_ahead_of(position)
-  gate = @list.remove(index)
-  @list[index - 1].take_over(gate)
-  true
+// Counts the gates that are beyond a position.
+pub inline fn Stops.count_ahead_of(self, position: Int) -> Size {
+  @gates.partition_point(gate => gate.position > position)
 }
 
 pub fn Stops.has_gate(self, position: Int) -> Bool {
-  claim result == @is_gate(position)
-
-  @list.get(@count_ahead_of(position)) is some(gate) and gate.position == position
+  @gates.get(@count_ahead_of(position)) is some(gate) and gate.position == position
 }
 
 // A gate that's right at either end doesn't count.
-pub fn Stops.has_gate_between(self, start: Int, end: Int) -> Bool {
-  claim result == any position in start + 1..end { @is_gate(position) }
-
-  index = @count_ahead_of(start) - 1
-  prove index == 0 or @is_gate(@list[index].position)
-  index > 0 and @list[index].position < end
+pub inline fn Stops.has_gate_between(self, start: Int, end: Int) -> Bool {
+  count = @count_ahead_of(start)
+  count > 0 and @gates[count - 1].position < end
 }
 
-pub fn Stops.gates(self) -> List<Distance> {
-  claim every position: Int { result.any(gate => gate == position) == @is_gate(position) }
-
-  @list[1..].map(gate => gate.position)
+// Returns the queue of the stop that has this many gates up to and including itself.
+pub inline fn Stops.queue(self, number: Size) -> edit Queue {
+  if number == 0 { @exit } else { @gates[number - 1].queue }
 }
 
-// Counts the exit, and the gates that are beyond a position.
-fn Stops.count_ahead_of(self, position: Int) -> Size {
-  claim 1 <= result <= @list.size
-  claim every i in 1..@list.size { (i < result) == (@list[i].position > position) }
-
-  1 + @list[1..].partition_point(gate => gate.position > position)
+// Returns the queue of the section that has a chunk's last item.
+pub fn Stops.queue_for_chunk(self, index: Size) -> Queue {
+  @queue(@gates.partition_point(gate => index_of(gate.head) <= index))
 }
 
-pub spec fn Stops.is_gate(self, position: Int) -> Bool {
-  any i in 1..@list.size { @list[i].position == position }
-}
-
-// Whether all that the stops remember is true of a row.
-pub spec fn Stops.describes(self, row: Row) -> Bool {
-  @list[0].position == row.length
-    and every i in 0..@list.size { @list[i].describes(row, @position_behind(i)) }
-}
-
-pub spec fn Stops.stands_as(self, before: Stops) -> Bool {
-  @list.size == before.list.size
-    and every i in 0..@list.size { @list[i].position == before.list[i].position }
-}
-
-// Whether an item went the whole distance, or else touches a gate, the exit or the item ahead.
-pub spec fn Stops.went_or_is_blocked(
-  self,
-  before: Row,
-  after: Row,
-  index: Int,
-  distance: Int,
-) -> Bool {
-  after.front(index) == before.front(index) + distance
-    or after.gaps[index] == 0
-    or @is_gate(after.front(index))
-}
-
-// Nothing is behind the last stop, so for that one this is off the lane.
-spec fn Stops.position_behind(self, index: Int) -> Int {
-  if index + 1 < @list.size { @list[index + 1].position } else { -1 }
-}
-
-spec fn Stops.start_of_section(self, index: Int, row: Row) -> Int {
-  if index < @list.size { @list[index].head } else { row.size() }
-}
-
-proof fn heads_are_in_order(stops: Stops, row: Row) {
-  require stops.describes(row)
-  claim stops.list[0].head == 0
-  claim every i in 0..stops.list.size {
-    every j in 0..i { stops.list[j].head <= stops.list[i].head }
+// Changes every place that the stops remember.
+inline fn Stops.renumber(edit self, renumbered: fn(Place) -> Place) {
+  @exit.end = renumbered(@exit.end)
+  for edit gate in @gates {
+    gate.head = renumbered(gate.head)
+    gate.queue.end = renumbered(gate.queue.end)
   }
+}
+
+// Takes account of a chunk's items, from a slot on, moving to a new chunk behind it.
+pub fn Stops.note_split(edit self, index: Size, slot: Size) {
+  @renumber(place => {
+    if index_of(place) > index { return place + stride }
+    if place >= place_of(index, slot) { place + stride - slot } else { place }
+  })
+}
+
+// Takes account of a chunk with this many items taking in those of the next.
+pub fn Stops.note_joined(edit self, index: Size, size: Size) {
+  @renumber(place => {
+    if index_of(place) <= index { return place }
+    if index_of(place) == index + 1 { place - stride + size } else { place - stride }
+  })
+}
+
+// Takes account of an item's removal, after which the item behind it is at `next`.
+pub inline fn Stops.note_removed(edit self, removed: Place, next: Place) {
+  chunk_end = place_of(index_of(removed) + 1, 0)
+  @renumber(place => {
+    if place == removed { next } else { place - Int((place > removed) & (place < chunk_end)) }
+  })
+}
+
+// Takes account of the removal of the first item. Its chunk is left where it is, even if it's
+// empty.
+pub inline fn Stops.note_departed(edit self) {
+  @renumber(place => place - Int((place > 0) & (place < stride)))
 }

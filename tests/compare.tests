@@ -56,7 +56,8 @@ fn Pair.expect_same(self) {
   @look(0, @slow.length())
 }
 
-// How large the items and the gaps are. Items of 255 and of 256 are both common at `byte`.
+// How large the items and the gaps are. At `byte` only a few are too large for one, and at `huge` a
+// lane can be almost as long as an Int allows.
 table Scale | shortest: Int | longest: Int | widest_gap: Int {
   small     | 1             | 6            | 6
   byte      | 200           | 256          | 260

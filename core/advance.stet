@@ -1,0 +1,144 @@
+// Moving a row's items.
+
+part of row
+
+import hint
+
+// An item that left by the exit. By the end of that advance, its front would have been `overshoot`
+// past the exit.
+pub data Departed<T: Owned> { length: Length, overshoot: Distance, value: T }
+
+// Moves every item by a distance if it's plain that nothing stops or leaves, and says whether it
+// did.
+pub inline fn Row.ride(edit self, distance: Distance) -> Bool {
+  if distance > @lead or not @stops.gates.is_empty() { return false }
+  @odometer = @odometer.checked_add(distance) else return false
+  @lead -= distance
+  @room += distance
+  true
+}
+
+// Takes out the items that this distance would carry past an open exit.
+pub inline fn Row.depart(edit self, distance: Distance) -> List<Departed<T>> {
+  var departed = List<Departed<T>>()
+  while @lead < distance and @has_item_past_every_gate() {
+    edit chunk = @chunk(0)
+    length = chunk.length(0)
+    departed.push(Departed { length, overshoot: distance - @lead, value: chunk.remove_first() })
+    @size -= 1
+    @stops.note_departed()
+    if chunk.size() > 0 {
+      @lead += length + chunk.gap(0)
+      chunk.set_gap(0, 0)
+    } else {
+      @pass_empty_first_chunk(@lead + length)
+    }
+  }
+
+  departed
+}
+
+inline fn Row.has_item_past_every_gate(self) -> Bool {
+  if @stops.gates.first() is some(gate) { gate.head > 0 } else { @size > 0 }
+}
+
+fn Row.pass_empty_first_chunk(edit self, freed: Distance) {
+  hint.no_inline()
+  if @size == 0 {
+    (@lead, @room) = (0, @length)
+  } else {
+    @join(0)
+    @lead = freed + @chunk(0).gap(0)
+    @chunk(0).set_gap(0, 0)
+  }
+}
+
+// Advances every item, with the exit closed.
+pub fn Row.advance(edit self, full_distance: Distance) {
+  hint.no_inline()
+
+  // No item can go farther than this, and so the odometer is seldom reset.
+  distance = min(full_distance, @length)
+  if distance > Int.max_value() - @odometer { @reset_odometer() }
+  @odometer += distance
+
+  // How far the last of the items that have been dealt with went.
+  var moved = 0
+  end = @end_of_section(0)
+  if end > 0 {
+    moved = min(distance, @lead)
+    @lead -= moved
+    if moved < distance { moved = @close_up(0, 0, end, moved, distance) }
+  }
+
+  for number in 1..=@stops.gates.size {
+    gate_end = @end_of_section(number)
+    head = @stops.gates[number - 1].head
+    if head == gate_end { continue }
+    gap = @gap_at(head) + moved
+    edit gate = @stops.gates[number - 1]
+    moved = min(distance, min(gate.position - gate.head_front, gap))
+    gate.head_front += moved
+    @set_gap(head, gap - moved)
+    if moved < distance { moved = @close_up(number, head, gate_end, moved, distance) }
+  }
+
+  @room += moved
+}
+
+inline fn Row.end_of_section(self, number: Size) -> Place {
+  if number < @stops.gates.size { @stops.gates[number].head } else { @entrance() }
+}
+
+// Advances the rest of a section whose head fell short, by closing its gaps one after another.
+// Returns how far its last item went.
+inline fn Row.close_up(
+  edit self,
+  number: Size,
+  head: Place,
+  end: Place,
+  head_moved: Distance,
+  distance: Distance,
+) -> Distance {
+  lag = @stops.queue(number).lag + (distance - head_moved)
+  var place = @stops.queue(number).end, moved = head_moved
+  while place < end {
+    index = index_of(place)
+    if place > head {
+      gap = @chunk(index).gap(slot_of(place))
+      if gap > distance - moved {
+        @chunk(index).set_gap(slot_of(place), gap - (distance - moved))
+        moved = distance
+        break
+      }
+
+      @chunk(index).set_gap(slot_of(place), 0)
+      moved += gap
+    }
+
+    place = @next(place)
+    if index_of(place) > index and @entries[index].mark is :riding(mark) {
+      rear = mark + (@odometer - (distance - moved))
+      @entries[index].mark = :queued(rear - (@odometer - lag))
+    }
+  }
+
+  @stops.queue(number) = Queue { end: place, lag }
+  moved
+}
+
+// Sets the odometer back to 0 before it overflows.
+fn Row.reset_odometer(edit self) {
+  hint.no_inline()
+  for index in 0..@entries.size - 1 {
+    rear = @rear_of(index)
+    @entries[index].mark = if @entries[index].mark is :queued(_) {
+      :queued(rear)
+    } else {
+      :riding(rear)
+    }
+  }
+
+  @odometer = 0
+  for number in 0..=@stops.gates.size { @stops.queue(number).lag = 0 }
+}

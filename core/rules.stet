@@ -1,0 +1,84 @@
+// What's always true of a row. Only claims use this, and it works from the lengths and gaps alone.
+
+part of row
+
+// Returns an item by its index, where item 0 is the nearest to the exit.
+pub fn Row.item(self, index: Int) -> Item<T> {
+  var place = 0, end = @length - @lead
+  for _ in 0..index {
+    end -= @length_at(place)
+    place = @next(place)
+    end -= @gap_at(place)
+  }
+
+  Item { start: end - @length_at(place), end, value: @value(place) }
+}
+
+// Whether the lengths and gaps add up, and all that the marks and the stops remember is true.
+pub fn Row.is_consistent(self) -> Bool {
+  if not @has_sound_chunks() or not @has_sound_stops() { return false }
+  if @size == 0 {
+    return @lead == 0 and @room == @length and @is_described(0, 0)
+  }
+
+  var place = 0, rear = @length
+  while place != @entrance() {
+    if @gap_at(place) > rear - @length_at(place) { return false }
+    front = rear - @gap_at(place)
+    rear = front - @length_at(place)
+    next = @next(place)
+    if not @is_described(place, front) { return false }
+    if index_of(next) > index_of(place) and not @is_marked(place, rear) { return false }
+    place = next
+  }
+
+  @chunk(0).gap(0) == 0 and rear == @room and @is_described(place, 0)
+}
+
+fn Row.has_sound_chunks(self) -> Bool {
+  not @entries.is_empty()
+    and @entries.all(entry => entry.chunk.is_consistent())
+    and (@entries.size == 1 or @entries.all(entry => entry.chunk.size() > 0))
+    and @entries.map(entry => entry.chunk.size()).sum() == @size
+}
+
+// Whether the stops are in order, and each one's queue is within its section.
+fn Row.has_sound_stops(self) -> Bool {
+  var ceiling = @length
+  for number in 0..=@stops.gates.size {
+    queue = @stops.queue(number)
+    if not @is_place(queue.end) or queue.end > @end_of_section(number) { return false }
+    if queue.lag > @odometer { return false }
+    if number == 0 { continue }
+    gate = @stops.gates[number - 1]
+    if gate.position > ceiling or not @is_place(gate.head) or gate.head > queue.end { return false }
+    ceiling = gate.position - 1
+  }
+
+  true
+}
+
+fn Row.is_place(self, place: Place) -> Bool {
+  place == @entrance()
+    or (index_of(place) < @entries.size and slot_of(place) < @chunk(index_of(place)).size())
+}
+
+// Whether the stops are right about the item at a place, or the entrance, whose front is here.
+fn Row.is_described(self, place: Place, front: Distance) -> Bool {
+  for index, gate in @stops.gates {
+    if (place >= gate.head) != (front <= gate.position) { return false }
+    if gate.head < place < gate.queue.end and @gap_at(place) > 0 { return false }
+    if gate.head == place < @end_of_section(index + 1) and gate.head_front != front { return false }
+  }
+
+  not (0 < place < @stops.exit.end and @gap_at(place) > 0)
+}
+
+// Whether the mark is right for a chunk whose last item is at this place, and has this rear.
+fn Row.is_marked(self, place: Place, rear: Distance) -> Bool {
+  queue = @stops.queue_for_chunk(index_of(place))
+  match @entries[index_of(place)].mark {
+    :riding(mark) => place >= queue.end and mark == rear - @odometer
+    :queued(mark) => place < queue.end and mark == rear - (@odometer - queue.lag)
+  }
+}
