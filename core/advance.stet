@@ -2,8 +2,6 @@
 
 part of row
 
-import hint
-
 // An item that left by the exit. By the end of that advance, its front would have been `overshoot`
 // past the exit.
 pub data Departed<T: Owned> { length: Length, overshoot: Distance, value: T }
@@ -43,7 +41,6 @@ inline fn Row.has_item_past_every_gate(self) -> Bool {
 }
 
 fn Row.pass_empty_first_chunk(edit self, freed: Distance) {
-  hint.no_inline()
   if @size == 0 {
     (@lead, @room) = (0, @length)
   } else {
@@ -55,8 +52,6 @@ fn Row.pass_empty_first_chunk(edit self, freed: Distance) {
 
 // Advances every item, with the exit closed.
 pub fn Row.advance(edit self, full_distance: Distance) {
-  hint.no_inline()
-
   // No item can go farther than this, and so the odometer is seldom reset.
   distance = min(full_distance, @length)
   if distance > Int.max_value() - @odometer { @reset_odometer() }
@@ -117,9 +112,10 @@ inline fn Row.close_up(
     }
 
     place = @next(place)
-    if index_of(place) > index and @entries[index].mark is :riding(mark) {
-      rear = mark + (@odometer - (distance - moved))
-      @entries[index].mark = :queued(rear - (@odometer - lag))
+    if index_of(place) > index {
+      top = @marks.at(index + 1) + (@odometer - (distance - moved))
+      @marks.at(index + 1) = top - (@odometer - lag)
+      @chunk(index + 1).has_queued_mark = true
     }
   }
 
@@ -129,16 +125,7 @@ inline fn Row.close_up(
 
 // Sets the odometer back to 0 before it overflows.
 fn Row.reset_odometer(edit self) {
-  hint.no_inline()
-  for index in 0..@entries.size - 1 {
-    rear = @rear_of(index)
-    @entries[index].mark = if @entries[index].mark is :queued(_) {
-      :queued(rear)
-    } else {
-      :riding(rear)
-    }
-  }
-
+  for index in 1..@chunks.size { @marks.at(index) = @top_of(index) }
   @odometer = 0
   for number in 0..=@stops.gates.size { @stops.queue(number).lag = 0 }
 }

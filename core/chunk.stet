@@ -1,8 +1,6 @@
 // A run of neighboring items: each one's value, its length, and the gap ahead of it. Slot 0 is the
 // nearest to the exit.
 
-import hint
-
 pub const capacity = 64
 
 pub type Distance = Int where it >= 0
@@ -13,6 +11,9 @@ const padding = 6
 
 pub type Chunk<T: Owned> {
   pub readonly values: Deque<T>,
+
+  // Whether the chunk's mark is relative to a queue. Only the row uses this.
+  pub has_queued_mark: Bool = false,
 
   // Replaces `narrow`, with the same layout, from when a number doesn't fit in a byte.
   wide: Box<[Int; 2 * capacity]>?,
@@ -53,7 +54,6 @@ inline fn Chunk.set_number(edit self, index: Int, number: Distance) {
 }
 
 fn Chunk.set_wide_number(edit self, index: Int, number: Distance) {
-  hint.no_inline()
   if @wide is none {
     var wide = Box.of([0; 2 * capacity])
     for at in 0..2 * capacity { wide[at] = @narrow[at] }

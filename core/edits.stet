@@ -8,8 +8,8 @@ const join_size = capacity * 3 / 4
 
 // Puts an item behind all the others, on a row that has items and no gates.
 pub inline fn Row.feed(edit self, start: Distance, length: Length, take value: T) {
-  if @chunk(@entries.size - 1).size() == capacity { @split(@entries.size - 1, capacity, @room) }
-  @chunk(@entries.size - 1).push(@room - start - length, length, value)
+  if @chunk(@chunks.size - 1).size() == capacity { @split(@chunks.size - 1, capacity, @room) }
+  @chunk(@chunks.size - 1).push(@room - start - length, length, value)
   @room = start
   @size += 1
 }
@@ -52,25 +52,26 @@ fn Row.make_room_at(edit self, gap: Gap) -> Place {
 
 // Moves a chunk's items, from a slot on, to a new chunk. `rear` is that of the last one that stays.
 fn Row.split(edit self, index: Size, slot: Size, rear: Distance) {
-  hint.no_inline()
   var chunk = Box.of(Chunk<T>.new())
   chunk.take_from(edit @chunk(index), slot)
-  @entries.insert(index + 1, Entry { mark: @entries[index].mark, chunk })
+  @chunks.insert(index + 1, chunk)
+  @marks.insert(index + 1)
   @stops.note_split(index, slot)
-  @set_mark(index, rear)
+  @set_top(index + 1, rear)
 }
 
 // Makes one chunk of this one and the next.
 fn Row.join(edit self, index: Size) {
   size = @chunk(index).size()
   if size == 0 {
-    _ = @entries.remove(index)
+    @chunk(index + 1).has_queued_mark = @chunk(index).has_queued_mark
+    _ = @chunks.remove(index)
   } else {
-    var next = @entries.remove(index + 1)
-    @chunk(index).take_from(edit next.chunk.value, 0)
-    @entries[index].mark = next.mark
+    var next = @chunks.remove(index + 1)
+    @chunk(index).take_from(edit next.value, 0)
   }
 
+  @marks.remove(index + 1)
   @stops.note_joined(index, size)
 }
 
@@ -98,7 +99,7 @@ pub fn Row.remove(edit self, gap: Gap) -> Removed<T> {
   next = if index_of(behind) == index or @chunk(index).size() == 0 { place } else { behind }
   @stops.note_removed(place, next)
   if @chunk(index).size() == 0 and index_of(behind) > index { @join(index) }
-  if next != place { @set_mark(index, gap.end) }
+  if next != place { @set_top(index + 1, gap.end) }
   if next == 0 {
     @lead = 0
     if @size > 0 { @chunk(0).set_gap(0, 0) }
@@ -114,7 +115,7 @@ fn Row.join_if_small(edit self, index: Size) {
   if size > join_size { return }
   if index > 0 and (size == 0 or size + @chunk(index - 1).size() <= join_size) {
     @join(index - 1)
-  } else if index + 1 < @entries.size and size + @chunk(index + 1).size() <= join_size {
+  } else if index + 1 < @chunks.size and size + @chunk(index + 1).size() <= join_size {
     @join(index)
   }
 }
@@ -123,8 +124,9 @@ fn Row.join_if_small(edit self, index: Size) {
 fn Row.cut_queue(edit self, number: Size, place: Place) {
   end = @stops.queue(number).end
   if end <= place { return }
-  for index in index_of(place)..index_of(end) {
-    @entries[index].mark = :riding(@rear_of(index) - @odometer)
+  for index in index_of(place) + 1..=index_of(end) {
+    @marks.at(index) = @top_of(index) - @odometer
+    @chunk(index).has_queued_mark = false
   }
 
   @stops.queue(number).end = place

@@ -1,13 +1,14 @@
 // A lane's items, stored as their lengths and the gaps between them, in chunks. Any run of items
 // can be moved by changing the two gaps at its ends.
 //
-// To find a position without adding up every gap, each chunk but the last has a mark, which says
-// where its last item's rear is. A mark is relative to something that moves as that item does, so
-// advancing only rewrites it when the item joins a queue.
+// To find a position without adding up every gap, each chunk but the first has a mark. That gives
+// its top, which is the rear of the item ahead of it. A mark is relative to something that moves as
+// that item does, so advancing only rewrites it when the item joins a queue.
 
 part advance, edits, rules
 
 import ./chunk { Chunk, Distance, Length, capacity }
+import ./marks { Marks }
 import ./stops { Gate, Place, Queue, Stops, index_of, place_of, slot_of }
 
 pub type Row<T: Owned> {
@@ -24,33 +25,40 @@ pub type Row<T: Owned> {
   pub readonly stops: Stops,
 
   // There's always a chunk, and none is empty unless it's the only one.
-  entries: Deque<Entry<T>>,
+  chunks: Deque<Box<Chunk<T>>>,
+
+  // Each chunk's top, less the odometer, or less how far its queue has moved if the item is in one.
+  marks: Marks,
 }
-
-type Entry<T: Owned> { mark: Mark, chunk: Box<Chunk<T>> }
-
-// A position, less the odometer or less how far the item's queue has moved.
-type Mark = riding(Int) | queued(Int)
 
 // The gap ahead of the item at a place, or the one at the entrance. It may be empty.
 pub data Gap { place: Place, start: Distance, end: Distance }
 
 pub fn Row.new(length: Length) -> Row<T> {
-  entries = Deque<Entry<T>>.of([Entry { mark: :riding(0), chunk: Box.of(Chunk<T>.new()) }])
-  Row { lead: 0, room: length, odometer: 0, size: 0, length, stops: Stops {}, entries }
+  chunks = Deque<Box<Chunk<T>>>.of([Box.of(Chunk<T>.new())])
+  Row {
+    lead: 0,
+    room: length,
+    odometer: 0,
+    size: 0,
+    length,
+    stops: Stops {},
+    chunks,
+    marks: Marks(),
+  }
 }
 
-inline fn Row.chunk(self, index: Size) -> edit Chunk<T> { @entries[index].chunk.value }
+inline fn Row.chunk(self, index: Size) -> edit Chunk<T> { @chunks[index].value }
 
 inline fn Row.entrance(self) -> Place {
-  last = @entries.size - 1
+  last = @chunks.size - 1
   place_of(last, @chunk(last).size())
 }
 
 // Returns the place of the item behind this one, or the entrance.
 inline fn Row.next(self, place: Place) -> Place {
   index = index_of(place)
-  is_last = slot_of(place) + 1 == @chunk(index).size() and index + 1 < @entries.size
+  is_last = slot_of(place) + 1 == @chunk(index).size() and index + 1 < @chunks.size
   if is_last { place_of(index + 1, 0) } else { place + 1 }
 }
 
@@ -77,26 +85,18 @@ inline fn Row.set_gap(edit self, place: Place, gap: Distance) {
   }
 }
 
-// Returns where the rear of a chunk's last item is. The last chunk has no mark to say.
-inline fn Row.rear_of(self, index: Size) -> Distance {
-  match @entries[index].mark {
-    :riding(mark) => mark + @odometer
-    :queued(mark) => mark + (@odometer - @stops.queue_for_chunk(index).lag)
-  }
-}
-
-fn Row.set_mark(edit self, index: Size, rear: Distance) {
-  queue = @stops.queue_for_chunk(index)
-  @entries[index].mark = if index < index_of(queue.end) {
-    :queued(rear - (@odometer - queue.lag))
-  } else {
-    :riding(rear - @odometer)
-  }
-}
-
 // Returns where the space that a chunk covers ends, on the side of the exit.
 inline fn Row.top_of(self, index: Size) -> Distance {
-  if index == 0 { @length - @lead } else { @rear_of(index - 1) }
+  if index == 0 { return @length - @lead }
+  if not @chunk(index).has_queued_mark { return @marks.at(index) + @odometer }
+  @marks.at(index) + (@odometer - @stops.queue_ahead_of(index).lag)
+}
+
+fn Row.set_top(edit self, index: Size, top: Distance) {
+  queue = @stops.queue_ahead_of(index)
+  is_queued = index <= index_of(queue.end)
+  @marks.at(index) = top - (@odometer - if is_queued { queue.lag } else { 0 })
+  @chunk(index).has_queued_mark = is_queued
 }
 
 // Returns the gap ahead of the first item whose rear isn't past a position. So either that item
@@ -109,16 +109,27 @@ pub inline fn Row.locate(self, position: Distance) -> Gap {
 }
 
 inline fn Row.find(self, position: Distance) -> (Size, Size, Distance) {
-  var index = 0, count = @entries.size
+  // This takes no account of queues. Their lag makes a mark too high, so it can only go too far.
+  var index = @marks.last_above(position - @odometer), top = @top_of(index)
+  if top <= position and index > 0 {
+    index = @search_exactly(index, position)
+    top = @top_of(index)
+  }
+
+  found = @chunk(index).find(top - position)
+  (index, found.slot, top - found.depth)
+}
+
+// Returns the last chunk before `end` whose top is past a position, or else the first.
+fn Row.search_exactly(self, end: Size, position: Distance) -> Size {
+  var index = 0, count = end
   while count > 1 {
     half = count / 2
-    index += half * Int(@rear_of(index + half - 1) > position)
+    if @top_of(index + half) > position { index += half }
     count -= half
   }
 
-  top = @top_of(index)
-  found = @chunk(index).find(top - position)
-  (index, found.slot, top - found.depth)
+  index
 }
 
 // An item as it stands on the lane. It borrows its value from the lane.
@@ -137,7 +148,7 @@ pub inline fn Row.items_in(self, start: Int, end: Int) -> List<Item<T>> {
     slot += 1
     if slot == chunk.size() {
       index += 1
-      if index == @entries.size { break }
+      if index == @chunks.size { break }
       chunk = @chunk(index)
       slot = 0
     }
@@ -151,8 +162,8 @@ pub inline fn Row.items_in(self, start: Int, end: Int) -> List<Item<T>> {
 pub fn Row.gaps(self) -> List<Distance> {
   var gaps = List<Distance>()
   gaps.reserve(@size + 1)
-  for entry in @entries {
-    for slot in 0..entry.chunk.size() { gaps.push(entry.chunk.gap(slot)) }
+  for chunk in @chunks {
+    for slot in 0..chunk.size() { gaps.push(chunk.gap(slot)) }
   }
 
   if @size > 0 { gaps[0] = @lead }

@@ -28,7 +28,7 @@ pub fn Row.is_consistent(self) -> Bool {
     rear = front - @length_at(place)
     next = @next(place)
     if not @is_described(place, front) { return false }
-    if index_of(next) > index_of(place) and not @is_marked(place, rear) { return false }
+    if index_of(next) > index_of(place) and not @is_marked(index_of(next), rear) { return false }
     place = next
   }
 
@@ -36,10 +36,11 @@ pub fn Row.is_consistent(self) -> Bool {
 }
 
 fn Row.has_sound_chunks(self) -> Bool {
-  not @entries.is_empty()
-    and @entries.all(entry => entry.chunk.is_consistent())
-    and (@entries.size == 1 or @entries.all(entry => entry.chunk.size() > 0))
-    and @entries.map(entry => entry.chunk.size()).sum() == @size
+  not @chunks.is_empty()
+    and @marks.size() == @chunks.size
+    and @chunks.all(chunk => chunk.is_consistent())
+    and (@chunks.size == 1 or @chunks.all(chunk => chunk.size() > 0))
+    and @chunks.map(chunk => chunk.size()).sum() == @size
 }
 
 // Whether the stops are in order, and each one's queue is within its section.
@@ -60,7 +61,7 @@ fn Row.has_sound_stops(self) -> Bool {
 
 fn Row.is_place(self, place: Place) -> Bool {
   place == @entrance()
-    or (index_of(place) < @entries.size and slot_of(place) < @chunk(index_of(place)).size())
+    or (index_of(place) < @chunks.size and slot_of(place) < @chunk(index_of(place)).size())
 }
 
 // Whether the stops are right about the item at a place, or the entrance, whose front is here.
@@ -74,11 +75,10 @@ fn Row.is_described(self, place: Place, front: Distance) -> Bool {
   not (0 < place < @stops.exit.end and @gap_at(place) > 0)
 }
 
-// Whether the mark is right for a chunk whose last item is at this place, and has this rear.
-fn Row.is_marked(self, place: Place, rear: Distance) -> Bool {
-  queue = @stops.queue_for_chunk(index_of(place))
-  match @entries[index_of(place)].mark {
-    :riding(mark) => place >= queue.end and mark == rear - @odometer
-    :queued(mark) => place < queue.end and mark == rear - (@odometer - queue.lag)
-  }
+// Whether a chunk's mark is right, if this is its top.
+fn Row.is_marked(self, index: Size, top: Distance) -> Bool {
+  queue = @stops.queue_ahead_of(index)
+  is_queued = index <= index_of(queue.end)
+  @chunk(index).has_queued_mark == is_queued
+    and @marks.at(index) == top - (@odometer - if is_queued { queue.lag } else { 0 })
 }

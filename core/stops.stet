@@ -60,9 +60,9 @@ pub inline fn Stops.queue(self, number: Size) -> edit Queue {
   if number == 0 { @exit } else { @gates[number - 1].queue }
 }
 
-// Returns the queue of the section that has a chunk's last item.
-pub fn Stops.queue_for_chunk(self, index: Size) -> Queue {
-  @queue(@gates.partition_point(gate => index_of(gate.head) <= index))
+// Returns the queue of the section that has the item just ahead of a chunk.
+pub fn Stops.queue_ahead_of(self, index: Size) -> Queue {
+  @queue(@gates.partition_point(gate => index_of(gate.head) < index))
 }
 
 // Changes every place that the stops remember.
