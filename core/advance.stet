@@ -21,13 +21,13 @@ pub inline fn Row.depart(edit self, distance: Distance) -> List<Departed<T>> {
   var departed = List<Departed<T>>()
   while @lead < distance and @has_item_past_every_gate() {
     edit chunk = @chunk(0)
-    length = chunk.length(0)
-    departed.push(Departed { length, overshoot: distance - @lead, value: chunk.remove_first() })
+    length = chunk.length(@first)
+    departed.push(Departed { length, overshoot: distance - @lead, value: chunk.vacate(@first) })
     @size -= 1
-    @stops.note_departed()
-    if chunk.size() > 0 {
-      @lead += length + chunk.gap(0)
-      chunk.set_gap(0, 0)
+    @first += 1
+    if @first < chunk.end {
+      @lead += length + chunk.gap(@first)
+      chunk.set_gap(@first, 0)
     } else {
       @pass_empty_first_chunk(@lead + length)
     }
@@ -37,10 +37,11 @@ pub inline fn Row.depart(edit self, distance: Distance) -> List<Departed<T>> {
 }
 
 inline fn Row.has_item_past_every_gate(self) -> Bool {
-  if @stops.gates.first() is some(gate) { gate.head > 0 } else { @size > 0 }
+  if @stops.gates.first() is some(gate) { gate.head > @first } else { @size > 0 }
 }
 
 fn Row.pass_empty_first_chunk(edit self, freed: Distance) {
+  @drop_vacant_slots()
   if @size == 0 {
     (@lead, @room) = (0, @length)
   } else {
@@ -60,10 +61,10 @@ pub fn Row.advance(edit self, full_distance: Distance) {
   // How far the last of the items that have been dealt with went.
   var moved = 0
   end = @end_of_section(0)
-  if end > 0 {
+  if end > @first {
     moved = min(distance, @lead)
     @lead -= moved
-    if moved < distance { moved = @close_up(0, 0, end, moved, distance) }
+    if moved < distance { moved = @close_up(0, @first, end, moved, distance) }
   }
 
   for number in 1..=@stops.gates.size {
@@ -96,7 +97,7 @@ inline fn Row.close_up(
   distance: Distance,
 ) -> Distance {
   lag = @stops.queue(number).lag + (distance - head_moved)
-  var place = @stops.queue(number).end, moved = head_moved
+  var place = max(@stops.queue(number).end, head), moved = head_moved
   while place < end {
     index = index_of(place)
     if place > head {

@@ -8,7 +8,7 @@ const join_size = capacity * 3 / 4
 
 // Puts an item behind all the others, on a row that has items and no gates.
 pub inline fn Row.feed(edit self, start: Distance, length: Length, take value: T) {
-  if @chunk(@chunks.size - 1).size() == capacity { @split(@chunks.size - 1, capacity, @room) }
+  if @chunk(@chunks.size - 1).end == capacity { @split(@chunks.size - 1, capacity, @room) }
   @chunk(@chunks.size - 1).push(@room - start - length, length, value)
   @room = start
   @size += 1
@@ -39,20 +39,35 @@ pub fn Row.insert(edit self, gap: Gap, start: Distance, length: Length, take val
   @size += 1
 }
 
+// Makes the items of a place's chunk begin at slot 0, and returns the place after that.
+inline fn Row.prepare_to_edit(edit self, place: Place) -> Place {
+  if index_of(place) > 0 or @first == 0 { return place }
+  shifted = place - @first
+  @drop_vacant_slots()
+  shifted
+}
+
+fn Row.drop_vacant_slots(edit self) {
+  @chunk(0).shift(@first, 0)
+  @stops.note_shifted(@first)
+  @first = 0
+}
+
 // Splits a gap's chunk if it's full, and returns the gap's place after that.
 fn Row.make_room_at(edit self, gap: Gap) -> Place {
-  (index, slot) = (index_of(gap.place), slot_of(gap.place))
-  if @chunk(index).size() < capacity { return gap.place }
+  place = @prepare_to_edit(gap.place)
+  (index, slot) = (index_of(place), slot_of(place))
+  if @chunk(index).end < capacity { return place }
 
   // A lane that's fed at its entrance keeps its chunks full.
   kept = if slot == capacity { capacity } else { capacity / 2 }
   @split(index, kept, @top_of(index) - @chunk(index).span(kept))
-  if slot < kept { gap.place } else { place_of(index + 1, slot - kept) }
+  if slot < kept { place } else { place_of(index + 1, slot - kept) }
 }
 
 // Moves a chunk's items, from a slot on, to a new chunk. `rear` is that of the last one that stays.
 fn Row.split(edit self, index: Size, slot: Size, rear: Distance) {
-  var chunk = Box.of(Chunk<T>.new())
+  var chunk = Chunk<T>.empty()
   chunk.take_from(edit @chunk(index), slot)
   @chunks.insert(index + 1, chunk)
   @marks.insert(index + 1)
@@ -62,7 +77,7 @@ fn Row.split(edit self, index: Size, slot: Size, rear: Distance) {
 
 // Makes one chunk of this one and the next.
 fn Row.join(edit self, index: Size) {
-  size = @chunk(index).size()
+  size: Size = @chunk(index).end
   if size == 0 {
     @chunk(index + 1).has_queued_mark = @chunk(index).has_queued_mark
     _ = @chunks.remove(index)
@@ -80,7 +95,7 @@ pub data Removed<T: Owned> { start: Distance, end: Distance, value: T }
 
 // Takes out the item behind a gap. Its space and the gaps around it become one gap.
 pub fn Row.remove(edit self, gap: Gap) -> Removed<T> {
-  place = gap.place
+  place = @prepare_to_edit(gap.place)
   index = index_of(place)
   start = gap.start - @length_at(place)
   behind = @next(place)
@@ -96,9 +111,9 @@ pub fn Row.remove(edit self, gap: Gap) -> Removed<T> {
 
   value = @chunk(index).remove(slot_of(place))
   @size -= 1
-  next = if index_of(behind) == index or @chunk(index).size() == 0 { place } else { behind }
+  next = if index_of(behind) == index or @chunk(index).end == 0 { place } else { behind }
   @stops.note_removed(place, next)
-  if @chunk(index).size() == 0 and index_of(behind) > index { @join(index) }
+  if @chunk(index).end == 0 and index_of(behind) > index { @join(index) }
   if next != place { @set_top(index + 1, gap.end) }
   if next == 0 {
     @lead = 0
@@ -111,11 +126,11 @@ pub fn Row.remove(edit self, gap: Gap) -> Removed<T> {
 }
 
 fn Row.join_if_small(edit self, index: Size) {
-  size = @chunk(index).size()
+  size: Size = @chunk(index).end
   if size > join_size { return }
-  if index > 0 and (size == 0 or size + @chunk(index - 1).size() <= join_size) {
+  if index > 0 and (size == 0 or size + @chunk(index - 1).end <= join_size) {
     @join(index - 1)
-  } else if index + 1 < @chunks.size and size + @chunk(index + 1).size() <= join_size {
+  } else if index + 1 < @chunks.size and size + @chunk(index + 1).end <= join_size {
     @join(index)
   }
 }
@@ -152,7 +167,7 @@ pub fn Row.remove_gate(edit self, position: Int) -> Bool {
   gate = @stops.gates[index]
 
   // If no item is between this gate and the next stop, that one takes over its queue.
-  if index == 0 and gate.head == 0 {
+  if index == 0 and gate.head == @first {
     @stops.exit = gate.queue
   } else if index > 0 and @stops.gates[index - 1].head == gate.head {
     @stops.gates[index - 1] = Gate { ..gate, position: @stops.gates[index - 1].position }

@@ -20,6 +20,9 @@ pub type Row<T: Owned> {
 
   // How far an item would have gone if nothing had ever blocked it.
   odometer: Distance,
+
+  // The first item's place. The slots before it are those of items that have left.
+  first: Place,
   pub readonly size: Size,
   pub readonly length: Length,
   pub readonly stops: Stops,
@@ -35,11 +38,12 @@ pub type Row<T: Owned> {
 pub data Gap { place: Place, start: Distance, end: Distance }
 
 pub fn Row.new(length: Length) -> Row<T> {
-  chunks = Deque<Box<Chunk<T>>>.of([Box.of(Chunk<T>.new())])
+  chunks = Deque<Box<Chunk<T>>>.of([Chunk<T>.empty()])
   Row {
     lead: 0,
     room: length,
     odometer: 0,
+    first: 0,
     size: 0,
     length,
     stops: Stops {},
@@ -50,15 +54,19 @@ pub fn Row.new(length: Length) -> Row<T> {
 
 inline fn Row.chunk(self, index: Size) -> edit Chunk<T> { @chunks[index].value }
 
+fn Row.first_slot_of(self, index: Size) -> Size {
+  if index == 0 { @first } else { 0 }
+}
+
 inline fn Row.entrance(self) -> Place {
   last = @chunks.size - 1
-  place_of(last, @chunk(last).size())
+  place_of(last, @chunk(last).end)
 }
 
 // Returns the place of the item behind this one, or the entrance.
 inline fn Row.next(self, place: Place) -> Place {
   index = index_of(place)
-  is_last = slot_of(place) + 1 == @chunk(index).size() and index + 1 < @chunks.size
+  is_last = slot_of(place) + 1 == @chunk(index).end and index + 1 < @chunks.size
   if is_last { place_of(index + 1, 0) } else { place + 1 }
 }
 
@@ -71,14 +79,14 @@ inline fn Row.length_at(self, place: Place) -> Length {
 }
 
 inline fn Row.gap_at(self, place: Place) -> Distance {
-  if slot_of(place) == @chunk(index_of(place)).size() { return @room }
-  if place == 0 { @lead } else { @chunk(index_of(place)).gap(slot_of(place)) }
+  if slot_of(place) == @chunk(index_of(place)).end { return @room }
+  if place == @first { @lead } else { @chunk(index_of(place)).gap(slot_of(place)) }
 }
 
 inline fn Row.set_gap(edit self, place: Place, gap: Distance) {
-  if slot_of(place) == @chunk(index_of(place)).size() {
+  if slot_of(place) == @chunk(index_of(place)).end {
     @room = gap
-  } else if place == 0 {
+  } else if place == @first {
     @lead = gap
   } else {
     @chunk(index_of(place)).set_gap(slot_of(place), gap)
@@ -105,7 +113,11 @@ pub inline fn Row.locate(self, position: Distance) -> Gap {
   if position < @room or @size == 0 { return Gap { place: @entrance(), start: 0, end: @room } }
   (index, slot, front) = @find(position)
   place = place_of(index, slot)
-  Gap { place, start: front, end: front + if place == 0 { @lead } else { @chunk(index).gap(slot) } }
+  Gap {
+    place,
+    start: front,
+    end: front + if place == @first { @lead } else { @chunk(index).gap(slot) },
+  }
 }
 
 inline fn Row.find(self, position: Distance) -> (Size, Size, Distance) {
@@ -116,7 +128,7 @@ inline fn Row.find(self, position: Distance) -> (Size, Size, Distance) {
     top = @top_of(index)
   }
 
-  found = @chunk(index).find(top - position)
+  found = @chunk(index).find(max(top - position, 1))
   (index, found.slot, top - found.depth)
 }
 
@@ -144,9 +156,9 @@ pub inline fn Row.items_in(self, start: Int, end: Int) -> List<Item<T>> {
   var chunk: read Chunk<T> = @chunk(index)
   while front > start {
     rear = front - chunk.length(slot)
-    items.push(Item { start: rear, end: front, value: chunk.values[slot] })
+    items.push(Item { start: rear, end: front, value: chunk.value(slot) })
     slot += 1
-    if slot == chunk.size() {
+    if slot == chunk.end {
       index += 1
       if index == @chunks.size { break }
       chunk = @chunk(index)
@@ -162,8 +174,8 @@ pub inline fn Row.items_in(self, start: Int, end: Int) -> List<Item<T>> {
 pub fn Row.gaps(self) -> List<Distance> {
   var gaps = List<Distance>()
   gaps.reserve(@size + 1)
-  for chunk in @chunks {
-    for slot in 0..chunk.size() { gaps.push(chunk.gap(slot)) }
+  for index, chunk in @chunks {
+    for slot in @first_slot_of(index)..chunk.end { gaps.push(chunk.gap(slot)) }
   }
 
   if @size > 0 { gaps[0] = @lead }

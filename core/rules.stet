@@ -4,7 +4,7 @@ part of row
 
 // Returns an item by its index, where item 0 is the nearest to the exit.
 pub fn Row.item(self, index: Int) -> Item<T> {
-  var place = 0, end = @length - @lead
+  var place = @first, end = @length - @lead
   for _ in 0..index {
     end -= @length_at(place)
     place = @next(place)
@@ -18,10 +18,10 @@ pub fn Row.item(self, index: Int) -> Item<T> {
 pub fn Row.is_consistent(self) -> Bool {
   if not @has_sound_chunks() or not @has_sound_stops() { return false }
   if @size == 0 {
-    return @lead == 0 and @room == @length and @is_described(0, 0)
+    return @first == 0 and @lead == 0 and @room == @length and @is_described(0, 0)
   }
 
-  var place = 0, rear = @length
+  var place = @first, rear = @length
   while place != @entrance() {
     if @gap_at(place) > rear - @length_at(place) { return false }
     front = rear - @gap_at(place)
@@ -32,15 +32,18 @@ pub fn Row.is_consistent(self) -> Bool {
     place = next
   }
 
-  @chunk(0).gap(0) == 0 and rear == @room and @is_described(place, 0)
+  @chunk(0).gap(@first) == 0 and rear == @room and @is_described(place, 0)
 }
 
 fn Row.has_sound_chunks(self) -> Bool {
-  not @chunks.is_empty()
-    and @marks.size() == @chunks.size
-    and @chunks.all(chunk => chunk.is_consistent())
-    and (@chunks.size == 1 or @chunks.all(chunk => chunk.size() > 0))
-    and @chunks.map(chunk => chunk.size()).sum() == @size
+  var count = 0
+  for index, chunk in @chunks {
+    first = @first_slot_of(index)
+    if not chunk.is_consistent(first) or (chunk.end == first and @chunks.size > 1) { return false }
+    count += chunk.end - first
+  }
+
+  count == @size and not @chunks.is_empty() and @marks.size() == @chunks.size
 }
 
 // Whether the stops are in order, and each one's queue is within its section.
@@ -61,7 +64,7 @@ fn Row.has_sound_stops(self) -> Bool {
 
 fn Row.is_place(self, place: Place) -> Bool {
   place == @entrance()
-    or (index_of(place) < @chunks.size and slot_of(place) < @chunk(index_of(place)).size())
+    or (index_of(place) < @chunks.size and slot_of(place) < @chunk(index_of(place)).end)
 }
 
 // Whether the stops are right about the item at a place, or the entrance, whose front is here.
@@ -72,7 +75,7 @@ fn Row.is_described(self, place: Place, front: Distance) -> Bool {
     if gate.head == place < @end_of_section(index + 1) and gate.head_front != front { return false }
   }
 
-  not (0 < place < @stops.exit.end and @gap_at(place) > 0)
+  not (@first < place < @stops.exit.end and @gap_at(place) > 0)
 }
 
 // Whether a chunk's mark is right, if this is its top.

@@ -6,7 +6,7 @@
 import ./chunk { Distance, capacity }
 
 // Where an item is stored, as a chunk's index and a slot in one number. Places are in the items'
-// order, from 0 for the nearest to the exit. The slot after the last item's stands for the
+// order, beginning with the nearest to the exit. The slot after the last item's stands for the
 // entrance.
 pub type Place = Size
 
@@ -37,7 +37,8 @@ pub data Gate {
   queue: Queue,
 }
 
-// The gates begin with the nearest to the exit. The head of the exit's queue is always place 0.
+// The gates begin with the nearest to the exit. The exit's queue begins with the first item, and
+// is empty if it ends at an item that has left.
 pub data Stops { gates: List<Gate> = [], exit: Queue = Queue { end: 0 } }
 
 // Counts the gates that are beyond a position.
@@ -98,8 +99,7 @@ pub inline fn Stops.note_removed(edit self, removed: Place, next: Place) {
   })
 }
 
-// Takes account of the removal of the first item. Its chunk is left where it is, even if it's
-// empty.
-pub inline fn Stops.note_departed(edit self) {
-  @renumber(place => place - Int((place > 0) & (place < stride)))
+// Takes account of the first chunk losing this many vacant slots from its start.
+pub fn Stops.note_shifted(edit self, count: Size) {
+  @renumber(place => if index_of(place) == 0 { max(place - count, 0) } else { place })
 }
