@@ -7,6 +7,7 @@ pub module
 
 part terms
 
+import hint
 import ./core/chunk
 import ./core/row { Gap, Row }
 
@@ -88,8 +89,13 @@ pub fn Lane.insert(edit self, start: Int, length: Length, take value: T) fails R
   if 0 <= start <= @row.room - length and @row.size > 0 and @row.stops.gates.is_empty() {
     @row.feed(start, length, value)
   } else {
-    @row.insert(@gap_for(start, length), start, length, value)
+    @insert_anywhere(start, length, value)
   }
+}
+
+fn Lane.insert_anywhere(edit self, start: Int, length: Length, take value: T) fails Refusal {
+  hint.no_inline()
+  @row.insert(@gap_for(start, length), start, length, value)
 }
 
 // Says whether `insert` would succeed, so that you can ask before you give up a value.

@@ -2,6 +2,8 @@
 
 part of row
 
+import hint
+
 // An item that left by the exit. By the end of that advance, its front would have been `overshoot`
 // past the exit.
 pub data Departed<T: Owned> { length: Length, overshoot: Distance, value: T }
@@ -18,22 +20,38 @@ pub inline fn Row.ride(edit self, distance: Distance) -> Bool {
 
 // Takes out the items that this distance would carry past an open exit.
 pub inline fn Row.depart(edit self, distance: Distance) -> List<Departed<T>> {
-  var departed = List<Departed<T>>()
-  while @lead < distance and @has_item_past_every_gate() {
-    edit chunk = @chunk(0)
-    length = chunk.length(@first)
-    departed.push(Departed { length, overshoot: distance - @lead, value: chunk.vacate(@first) })
-    @size -= 1
-    @first += 1
-    if @first < chunk.end {
-      @lead += length + chunk.gap(@first)
-      chunk.set_gap(@first, 0)
-    } else {
-      @pass_empty_first_chunk(@lead + length)
-    }
+  if not @is_first_leaving(distance) { return [] }
+
+  // It's usually just one, and a literal is allocated faster than a list that grows.
+  var departed: List<Departed<T>> = [@take_first(distance)]
+  if @is_first_leaving(distance) { @depart_rest(distance, edit departed) }
+  departed
+}
+
+fn Row.depart_rest(edit self, distance: Distance, edit departed: List<Departed<T>>) {
+  hint.no_inline()
+  while @is_first_leaving(distance) { departed.push(@take_first(distance)) }
+}
+
+inline fn Row.is_first_leaving(self, distance: Distance) -> Bool {
+  @lead < distance and @has_item_past_every_gate()
+}
+
+inline fn Row.take_first(edit self, distance: Distance) -> Departed<T> {
+  edit chunk = @chunk(0)
+  slot = @first
+  length = chunk.length(slot)
+  item = Departed { length, overshoot: distance - @lead, value: chunk.vacate(slot) }
+  @size -= 1
+  @first = slot + 1
+  if slot + 1 < chunk.end {
+    @lead += length + chunk.gap(slot + 1)
+    chunk.set_gap(slot + 1, 0)
+  } else {
+    @pass_empty_first_chunk(@lead + length)
   }
 
-  departed
+  item
 }
 
 inline fn Row.has_item_past_every_gate(self) -> Bool {
@@ -41,6 +59,7 @@ inline fn Row.has_item_past_every_gate(self) -> Bool {
 }
 
 fn Row.pass_empty_first_chunk(edit self, freed: Distance) {
+  hint.no_inline()
   @drop_vacant_slots()
   if @size == 0 {
     (@lead, @room) = (0, @length)
@@ -67,6 +86,15 @@ pub fn Row.advance(edit self, full_distance: Distance) {
     if moved < distance { moved = @close_up(0, @first, end, moved, distance) }
   }
 
+  if not @stops.gates.is_empty() { moved = @advance_behind_gates(moved, distance) }
+  @room += moved
+}
+
+// Advances the gates' sections, given how far the item ahead of them went. Returns how far the last
+// item went.
+fn Row.advance_behind_gates(edit self, moved_ahead: Distance, distance: Distance) -> Distance {
+  hint.no_inline()
+  var moved = moved_ahead
   for number in 1..=@stops.gates.size {
     gate_end = @end_of_section(number)
     head = @stops.gates[number - 1].head
@@ -79,7 +107,7 @@ pub fn Row.advance(edit self, full_distance: Distance) {
     if moved < distance { moved = @close_up(number, head, gate_end, moved, distance) }
   }
 
-  @room += moved
+  moved
 }
 
 inline fn Row.end_of_section(self, number: Size) -> Place {
@@ -126,6 +154,7 @@ inline fn Row.close_up(
 
 // Sets the odometer back to 0 before it overflows.
 fn Row.reset_odometer(edit self) {
+  hint.no_inline()
   for index in 1..@chunks.size { @marks.at(index) = @top_of(index) }
   @odometer = 0
   for number in 0..=@stops.gates.size { @stops.queue(number).lag = 0 }

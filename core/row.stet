@@ -151,6 +151,7 @@ pub data Item<T: Owned> { start: Distance, end: Distance, value: read T }
 pub inline fn Row.items_in(self, start: Int, end: Int) -> List<Item<T>> {
   var items = List<Item<T>>()
   if start >= end or end <= @room or @size == 0 { return items }
+  items.reserve_exact(8)  // A short stretch then takes one allocation.
   (first_index, first_slot, first_front) = @find(end - 1)
   var index = first_index, slot = first_slot, front: Int = first_front
   var chunk: read Chunk<T> = @chunk(index)

@@ -11,7 +11,9 @@ import ./chunk { Distance, capacity }
 pub type Place = Size
 
 // A slot can be `capacity` itself, when it stands for the entrance.
-const stride = 2 * capacity
+const stride = 64
+
+expect capacity < stride
 
 pub inline fn place_of(index: Size, slot: Size) -> Place { index * stride + slot }
 pub inline fn index_of(place: Place) -> Size { place / stride }
