@@ -142,8 +142,8 @@ inline fn Row.close_up(
 
     place = @next(place)
     if index_of(place) > index {
-      top = @marks.at(index + 1) + (@odometer - (distance - moved))
-      @marks.at(index + 1) = top - (@odometer - lag)
+      top = @chunks.mark(index + 1) + (@odometer - (distance - moved))
+      @chunks.mark(index + 1) = top - (@odometer - lag)
       @chunk(index + 1).has_queued_mark = true
     }
   }
@@ -155,7 +155,7 @@ inline fn Row.close_up(
 // Sets the odometer back to 0 before it overflows.
 fn Row.reset_odometer(edit self) {
   hint.no_inline()
-  for index in 1..@chunks.size { @marks.at(index) = @top_of(index) }
+  for index in 1..@chunks.size() { @chunks.mark(index) = @top_of(index) }
   @odometer = 0
   for number in 0..=@stops.gates.size { @stops.queue(number).lag = 0 }
 }

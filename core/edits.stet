@@ -8,8 +8,8 @@ const join_size = capacity * 3 / 4
 
 // Puts an item behind all the others, on a row that has items and no gates.
 pub inline fn Row.feed(edit self, start: Distance, length: Length, take value: T) {
-  if @chunk(@chunks.size - 1).end == capacity { @split(@chunks.size - 1, capacity, @room) }
-  @chunk(@chunks.size - 1).push(@room - start - length, length, value)
+  if @chunk(@chunks.size() - 1).end == capacity { @split(@chunks.size() - 1, capacity, @room) }
+  @chunk(@chunks.size() - 1).push(@room - start - length, length, value)
   @room = start
   @size += 1
 }
@@ -70,8 +70,7 @@ fn Row.split(edit self, index: Size, slot: Size, rear: Distance) {
   hint.no_inline()
   var chunk = Chunk<T>.empty()
   chunk.take_from(edit @chunk(index), slot)
-  @chunks.insert(index + 1, chunk)
-  @marks.insert(index + 1)
+  @chunks.insert_behind(index, chunk)
   @stops.note_split(index, slot)
   @set_top(index + 1, rear)
 }
@@ -81,13 +80,13 @@ fn Row.join(edit self, index: Size) {
   size: Size = @chunk(index).end
   if size == 0 {
     @chunk(index + 1).has_queued_mark = @chunk(index).has_queued_mark
+    @chunks.mark(index + 1) = @chunks.mark(index)
     _ = @chunks.remove(index)
   } else {
     var next = @chunks.remove(index + 1)
     @chunk(index).take_from(edit next.value, 0)
   }
 
-  @marks.remove(index + 1)
   @stops.note_joined(index, size)
 }
 
@@ -131,7 +130,7 @@ fn Row.join_if_small(edit self, index: Size) {
   if size > join_size { return }
   if index > 0 and (size == 0 or size + @chunk(index - 1).end <= join_size) {
     @join(index - 1)
-  } else if index + 1 < @chunks.size and size + @chunk(index + 1).end <= join_size {
+  } else if index + 1 < @chunks.size() and size + @chunk(index + 1).end <= join_size {
     @join(index)
   }
 }
@@ -141,7 +140,7 @@ fn Row.cut_queue(edit self, number: Size, place: Place) {
   end = @stops.queue(number).end
   if end <= place { return }
   for index in index_of(place) + 1..=index_of(end) {
-    @marks.at(index) = @top_of(index) - @odometer
+    @chunks.mark(index) = @top_of(index) - @odometer
     @chunk(index).has_queued_mark = false
   }
 

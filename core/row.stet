@@ -8,7 +8,7 @@
 part advance, edits, rules
 
 import ./chunk { Chunk, Distance, Length, capacity }
-import ./marks { Marks }
+import ./chunks { Chunks }
 import ./stops { Gate, Place, Queue, Stops, index_of, place_of, slot_of }
 
 pub type Row<T: Owned> {
@@ -27,18 +27,15 @@ pub type Row<T: Owned> {
   pub readonly length: Length,
   pub readonly stops: Stops,
 
-  // There's always a chunk, and none is empty unless it's the only one.
-  chunks: Deque<Box<Chunk<T>>>,
-
-  // Each chunk's top, less the odometer, or less how far its queue has moved if the item is in one.
-  marks: Marks,
+  // None is empty unless it's the only one. A chunk's mark is its top, less the odometer, or less
+  // how far its queue has moved if the item is in one.
+  chunks: Chunks<T>,
 }
 
 // The gap ahead of the item at a place, or the one at the entrance. It may be empty.
 pub data Gap { place: Place, start: Distance, end: Distance }
 
 pub fn Row.new(length: Length) -> Row<T> {
-  chunks = Deque<Box<Chunk<T>>>.of([Chunk<T>.empty()])
   Row {
     lead: 0,
     room: length,
@@ -47,26 +44,25 @@ pub fn Row.new(length: Length) -> Row<T> {
     size: 0,
     length,
     stops: Stops {},
-    chunks,
-    marks: Marks(),
+    chunks: Chunks(),
   }
 }
 
-inline fn Row.chunk(self, index: Size) -> edit Chunk<T> { @chunks[index].value }
+inline fn Row.chunk(self, index: Size) -> edit Chunk<T> { @chunks.at(index).value }
 
 fn Row.first_slot_of(self, index: Size) -> Size {
   if index == 0 { @first } else { 0 }
 }
 
 inline fn Row.entrance(self) -> Place {
-  last = @chunks.size - 1
+  last = @chunks.size() - 1
   place_of(last, @chunk(last).end)
 }
 
 // Returns the place of the item behind this one, or the entrance.
 inline fn Row.next(self, place: Place) -> Place {
   index = index_of(place)
-  is_last = slot_of(place) + 1 == @chunk(index).end and index + 1 < @chunks.size
+  is_last = slot_of(place) + 1 == @chunk(index).end and index + 1 < @chunks.size()
   if is_last { place_of(index + 1, 0) } else { place + 1 }
 }
 
@@ -96,14 +92,14 @@ inline fn Row.set_gap(edit self, place: Place, gap: Distance) {
 // Returns where the space that a chunk covers ends, on the side of the exit.
 inline fn Row.top_of(self, index: Size) -> Distance {
   if index == 0 { return @length - @lead }
-  if not @chunk(index).has_queued_mark { return @marks.at(index) + @odometer }
-  @marks.at(index) + (@odometer - @stops.queue_ahead_of(index).lag)
+  if not @chunk(index).has_queued_mark { return @chunks.mark(index) + @odometer }
+  @chunks.mark(index) + (@odometer - @stops.queue_ahead_of(index).lag)
 }
 
 fn Row.set_top(edit self, index: Size, top: Distance) {
   queue = @stops.queue_ahead_of(index)
   is_queued = index <= index_of(queue.end)
-  @marks.at(index) = top - (@odometer - if is_queued { queue.lag } else { 0 })
+  @chunks.mark(index) = top - (@odometer - if is_queued { queue.lag } else { 0 })
   @chunk(index).has_queued_mark = is_queued
 }
 
@@ -122,7 +118,7 @@ pub inline fn Row.locate(self, position: Distance) -> Gap {
 
 inline fn Row.find(self, position: Distance) -> (Size, Size, Distance) {
   // This takes no account of queues. Their lag makes a mark too high, so it can only go too far.
-  var index = @marks.last_above(position - @odometer), top = @top_of(index)
+  var index = @chunks.last_above(position - @odometer), top = @top_of(index)
   if top <= position and index > 0 {
     index = @search_exactly(index, position)
     top = @top_of(index)
@@ -161,7 +157,7 @@ pub inline fn Row.items_in(self, start: Int, end: Int) -> List<Item<T>> {
     slot += 1
     if slot == chunk.end {
       index += 1
-      if index == @chunks.size { break }
+      if index == @chunks.size() { break }
       chunk = @chunk(index)
       slot = 0
     }
@@ -175,7 +171,8 @@ pub inline fn Row.items_in(self, start: Int, end: Int) -> List<Item<T>> {
 pub fn Row.gaps(self) -> List<Distance> {
   var gaps = List<Distance>()
   gaps.reserve(@size + 1)
-  for index, chunk in @chunks {
+  for index in 0..@chunks.size() {
+    chunk = @chunk(index)
     for slot in @first_slot_of(index)..chunk.end { gaps.push(chunk.gap(slot)) }
   }
 

@@ -37,13 +37,17 @@ pub fn Row.is_consistent(self) -> Bool {
 
 fn Row.has_sound_chunks(self) -> Bool {
   var count = 0
-  for index, chunk in @chunks {
+  for index in 0..@chunks.size() {
+    chunk = @chunk(index)
     first = @first_slot_of(index)
-    if not chunk.is_consistent(first) or (chunk.end == first and @chunks.size > 1) { return false }
+    if not chunk.is_consistent(first) or (chunk.end == first and @chunks.size() > 1) {
+      return false
+    }
+
     count += chunk.end - first
   }
 
-  count == @size and not @chunks.is_empty() and @marks.size() == @chunks.size
+  count == @size
 }
 
 // Whether the stops are in order, and each one's queue is within its section.
@@ -64,7 +68,7 @@ fn Row.has_sound_stops(self) -> Bool {
 
 fn Row.is_place(self, place: Place) -> Bool {
   place == @entrance()
-    or (index_of(place) < @chunks.size and slot_of(place) < @chunk(index_of(place)).end)
+    or (index_of(place) < @chunks.size() and slot_of(place) < @chunk(index_of(place)).end)
 }
 
 // Whether the stops are right about the item at a place, or the entrance, whose front is here.
@@ -83,5 +87,5 @@ fn Row.is_marked(self, index: Size, top: Distance) -> Bool {
   queue = @stops.queue_ahead_of(index)
   is_queued = index <= index_of(queue.end)
   @chunk(index).has_queued_mark == is_queued
-    and @marks.at(index) == top - (@odometer - if is_queued { queue.lag } else { 0 })
+    and @chunks.mark(index) == top - (@odometer - if is_queued { queue.lag } else { 0 })
 }

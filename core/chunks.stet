@@ -1,0 +1,70 @@
+// A row's chunks, beginning with the nearest to the exit. There's always at least one, and each of
+// the others has a mark to search by.
+
+import ./chunk { Chunk }
+
+pub type Chunks<T: Owned> {
+  // Items leave from this one, so it's kept a step closer than the rest.
+  first: Box<Chunk<T>>,
+
+  // The entry for the chunk at an index is at `unused + index`. Up to index 0 they have no chunk,
+  // so that losing the first one doesn't move all the others.
+  entries: List<Entry<T>>,
+  unused: Size = 0,
+}
+
+type Entry<T: Owned> { mark: Int = 0, chunk: Box<Chunk<T>>? = none }
+
+pub fn Chunks.new() -> Chunks<T> { Chunks { first: Chunk<T>.empty(), entries: [Entry<T> {}] } }
+pub inline fn Chunks.size(self) -> Size { @entries.size - @unused }
+pub inline fn Chunks.mark(self, index: Size) -> edit Int { @entries[@unused + index].mark }
+
+pub inline fn Chunks.at(self, index: Size) -> edit Box<Chunk<T>> {
+  if index == 0 { @first } else { @entries[@unused + index].chunk else panic("it's unused") }
+}
+
+// Adds a chunk behind another. The caller has to set its mark.
+pub fn Chunks.insert_behind(edit self, index: Size, take chunk: Box<Chunk<T>>) {
+  @entries.insert(@unused + index + 1, Entry { chunk })
+}
+
+pub fn Chunks.remove(edit self, index: Size) -> Box<Chunk<T>> {
+  if index > 0 {
+    return @entries.remove(@unused + index).chunk else panic("it's unused")
+  }
+
+  @unused += 1
+  next = @entries[@unused].chunk.take() else panic("it's unused")
+  if @unused > @size() / 4 {
+    @entries.remove_range(0, @unused)
+    @unused = 0
+  }
+
+  replace(edit @first, next)
+}
+
+// Returns an index whose mark is above a number, or is the first, and where the next mark isn't.
+//
+// It walks in long strides and then in shorter ones. Callers tend to ask about the same positions
+// on every tick, so these branches are predicted, where a binary search would wait for each load.
+pub inline fn Chunks.last_above(self, number: Int) -> Size {
+  entries = @entries[@unused..]
+  var index = 0
+  if entries.size > 1024 { index = 64 * last_group_above(entries, number) }
+  while index + 64 < entries.size and entries[index + 64].mark > number { index += 64 }
+  while index + 8 < entries.size and entries[index + 8].mark > number { index += 8 }
+  while index + 1 < entries.size and entries[index + 1].mark > number { index += 1 }
+  index
+}
+
+// Does the same by a binary search, among every 64th mark.
+fn last_group_above<T: Owned>(entries: [Entry<T>], number: Int) -> Size {
+  var group = 0, count = entries.size / 64
+  while count > 1 {
+    half = count / 2
+    if entries[64 * (group + half)].mark > number { group += half }
+    count -= half
+  }
+
+  group
+}

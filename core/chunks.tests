@@ -1,0 +1,12 @@
+test "a search finds the last mark above a number, however many there are" {
+  count = each(1, 2, 9, 64, 65, 1024, 1025, 5000)
+  var chunks = Chunks<Int>.new()
+  for index in 1..count {
+    chunks.insert_behind(index - 1, Chunk<Int>.empty())
+    chunks.mark(index) = -2 * index
+  }
+
+  for depth in 0..2 * count + 2 {
+    expect chunks.last_above(-depth) == min(max(depth - 1, 0) / 2, count - 1)
+  }
+}
