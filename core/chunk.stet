@@ -6,6 +6,12 @@ import hint
 // With 8-byte values, a chunk of this many just fills one of the allocator's block sizes.
 pub const capacity = 60
 
+expect capacity % 4 == 0  // A search reads four slots at a time.
+
+const ones: u64 = 0x0001_0001_0001_0001
+const low_bytes = 0xff * ones
+const high_bits = 0x8000 * ones
+
 pub type Distance = Int where it >= 0
 pub type Length = Int where it >= 1
 
@@ -125,18 +131,34 @@ pub fn Chunk.span(self, end: Size) -> Distance {
 // Finds the first item whose rear is at least this far behind the start of the first gap. There
 // has to be one.
 pub inline fn Chunk.find(self, depth: Length) -> Found {
-  var slot = 0, passed = 0
-  if @wide is none {
-    loop {
-      word = @narrow.load_le64(2 * slot)
-      pitches = (word & 0x00ff_00ff_00ff_00ff) + ((word >> 8) & 0x00ff_00ff_00ff_00ff)
-      total = Int((pitches *% 0x0001_0001_0001_0001) >> 48)
-      if passed + total >= depth { break }
-      passed += total
-      slot += 4
-    }
-  }
+  if @wide is none { @find_narrow(depth) } else { @find_wide(depth) }
+}
 
+// Reads four items at a time, each in 16 bits of a word. Their sum is far below 1 << 15.
+inline fn Chunk.find_narrow(self, depth: Length) -> Found {
+  var slot = 0, passed = 0
+  loop {
+    word = @narrow.load_le64(2 * slot)
+    (gaps, lengths) = (word & low_bytes, (word >> 8) & low_bytes)
+
+    // Multiplying gives running totals, and what it carries out of the word isn't wanted.
+    rears = (gaps + lengths) *% ones
+    total = Int(rears >> 48)
+    if passed + total >= depth {
+      // An item's high bit survives the subtraction if its rear is deep enough.
+      deep_enough = ((rears | high_bits) - u64(depth - passed) * ones) & high_bits
+      count = deep_enough.trailing_zeros() / 16
+      front = Int(((rears - lengths) >> (16 * count)) & 0xffff)
+      return Found { slot: slot + count, depth: passed + front }
+    }
+
+    passed += total
+    slot += 4
+  }
+}
+
+fn Chunk.find_wide(self, depth: Length) -> Found {
+  var slot = 0, passed = 0
   loop {
     front = passed + @gap(slot)
     passed = front + @number(2 * slot + 1)

@@ -124,6 +124,7 @@ inline fn Row.find(self, position: Distance) -> (Size, Size, Distance) {
     top = @top_of(index)
   }
 
+  // A position in the lead gap is above the first chunk's top, and finds the first item.
   found = @chunk(index).find(max(top - position, 1))
   (index, found.slot, top - found.depth)
 }
