@@ -62,6 +62,7 @@ pub fn Lane.advance(edit self, distance: Distance, exit: Exit) -> List<Departed<
     and @size() + result.size == (old self).size()
   tested claim every i, item in result { (old self).departs_as(i, item, distance) }
 
+  @row.prefetch_first_item()
   if @row.ride(distance) { return [] }
   if exit == :closed {
     @row.advance(distance)

@@ -8,6 +8,10 @@ import hint
 // past the exit.
 pub data Departed<T: Owned> { length: Length, overshoot: Distance, value: T }
 
+// Whether an item leaves is hard to predict. Asking for it early lets its load overlap with the
+// processor's recovery from a wrong guess.
+pub inline fn Row.prefetch_first_item(self) { @chunk(0).prefetch(@first) }
+
 // Moves every item by a distance if it's plain that nothing stops or leaves, and says whether it
 // did.
 pub inline fn Row.ride(edit self, distance: Distance) -> Bool {

@@ -43,6 +43,11 @@ pub inline fn Chunk.value(self, slot: Size) -> edit T {
   @values[slot] else panic("the slot is vacant")
 }
 
+pub inline fn Chunk.prefetch(self, slot: Size) {
+  @narrow.prefetch(2 * slot)
+  @values.prefetch(slot)
+}
+
 inline fn Chunk.number(self, index: Int) -> Int {
   if @wide is some(wide) { wide[index] } else { @narrow[index] }
 }
