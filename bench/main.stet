@@ -41,6 +41,46 @@ fn time_lane(count: Int) {
   report("advance, with 100 gates", 10_000, _ => { _ = belt.advance(1, :open) })
 }
 
+// Times lanes that are nothing like those in plant.stet.
+fn time_unusual_lanes() {
+  Console.print("Unusual lanes")
+  var belt = Lane<Int>.new(10)
+  report("make a lane, and pass one item through", 100_000, id => {
+    belt = Lane<Int>.new(10)
+    belt.insert(0, 2, id)
+    _ = belt.advance(10, :open)
+  })
+
+  report("advance and feed a lane of 3 items", 1_000_000, id => {
+    _ = belt.advance(3, :open)
+    belt.insert(0, 2, id)
+  })
+
+  belt = Lane<Int>.new(30_000_000)
+  report("advance and feed 10,000 long items", 1_000_000, id => {
+    _ = belt.advance(3000, :open)
+    belt.insert(0, 2000, id)
+  })
+
+  belt = loaded_lane(10_000)
+  _ = belt.advance(belt.length(), :closed)
+  head = belt.length() - 2
+  report("replace the head of a queue of 10,000", 1000, id => {
+    _ = belt.remove(head)
+    belt.insert(head, 2, id)
+  })
+
+  report("the same, and advance", 1000, id => {
+    _ = belt.remove(head)
+    belt.insert(head, 2, id)
+    _ = belt.advance(1, :closed)
+  })
+
+  belt = Lane<Int>.new(3_000_000)
+  report("put 1,000,000 items each ahead of the last", 1_000_000, id => belt.insert(3 * id, 2, id))
+}
+
 fn main() {
   for count in [1000, 10_000, 1_000_000] { time_lane(count) }
+  time_unusual_lanes()
 }

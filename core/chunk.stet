@@ -4,7 +4,7 @@
 import hint
 
 // With 8-byte values, a chunk of this many just fills one of the allocator's block sizes.
-pub const capacity = 60
+pub const capacity = 92
 
 expect capacity % 4 == 0  // A search reads four slots at a time.
 

@@ -10,10 +10,8 @@ import ./chunk { Distance, capacity }
 // entrance.
 pub type Place = Size
 
-// A slot can be `capacity` itself, when it stands for the entrance.
-const stride = 64
-
-expect capacity < stride
+// The next power of two above `capacity`, since a slot can be that when it stands for the entrance.
+const stride = 1 << u64(capacity).bit_width()
 
 pub inline fn place_of(index: Size, slot: Size) -> Place { index * stride + slot }
 pub inline fn index_of(place: Place) -> Size { place / stride }
