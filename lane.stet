@@ -43,8 +43,8 @@ Refusal is Shown {
 }
 
 pub fn Lane.new(length: Length) -> Lane<T> {
-  tested claim result.length() == length and result.size() == 0
-  tested claim every position: Int { not result.is_gate(position) }
+  claim result.length() == length and result.size() == 0
+  claim every position: Int { not result.is_gate(position) }
 
   Lane { row: Row(length) }
 }
@@ -58,6 +58,7 @@ pub fn Lane.size(self) -> Size { @row.size }
 // the order that they left. An item leaves, whole, as soon as its front would pass an open exit.
 pub fn Lane.advance(edit self, distance: Distance, exit: Exit) -> List<Departed<T>> {
   tested claim never panics
+  claim terminates
   tested claim @has_advanced(old self, distance, exit)
     and @size() + result.size == (old self).size()
   tested claim every i, item in result { (old self).departs_as(i, item, distance) }
@@ -79,15 +80,15 @@ pub fn Lane.advance(edit self, distance: Distance, exit: Exit) -> List<Departed<
 pub fn Lane.insert(edit self, start: Int, length: Length, take value: T) fails Refusal {
   tested claim never panics
   tested claim succeeds == (old self).is_free(start, start + length)
-  tested claim if fails { identical(self, old self) }
-  tested claim @length() == (old self).length() and @has_same_gates(old self)
+  claim if fails { identical(self, old self) }
+  claim @length() == (old self).length() and @has_same_gates(old self)
   tested claim if succeeds {
     any index in 0..@size() {
       @has_gained(old self, index) and @holds(index, start, start + length, old value)
     }
   }
 
-  if 0 <= start <= @row.room - length and @row.size > 0 and @row.stops.gates.is_empty() {
+  if @row.can_feed(start, length) {
     @row.feed(start, length, value)
   } else {
     @insert_anywhere(start, length, value)
@@ -119,7 +120,7 @@ fn Lane.gap_for(self, start: Int, length: Length) -> Gap fails Refusal {
 // Takes out the item that covers a position, if there is one. The others stay where they are.
 pub fn Lane.remove(edit self, position: Int) -> Removed<T>? {
   tested claim never panics
-  tested claim @length() == (old self).length() and @has_same_gates(old self)
+  claim @length() == (old self).length() and @has_same_gates(old self)
   tested claim (result is none) == (old self).is_vacant(position, position + 1)
   tested claim if result is some(item) {
     item.start <= position < item.end and any index in 0..=@size() {
@@ -150,9 +151,9 @@ fn Lane.gap_ahead_of_item_at(self, position: Int) -> Gap? {
 // item's front will pass it. An item whose front has already passed carries on.
 pub fn Lane.place_gate(edit self, position: Int) fails Refusal {
   tested claim never panics
-  tested claim succeeds == (0 <= position <= @length())
+  claim succeeds == (0 <= position <= @length())
   tested claim @has_same_items(old self)
-  tested claim every other: Int {
+  claim every other: Int {
     @is_gate(other) == ((old self).is_gate(other) or (succeeds and other == position))
   }
 
@@ -173,7 +174,7 @@ pub fn Lane.remove_gate(edit self, position: Int) -> ignorable Bool {
 }
 
 pub fn Lane.has_gate(self, position: Int) -> Bool {
-  tested claim never panics
+  claim never panics
   tested claim result == @is_gate(position)
 
   @row.stops.has_gate(position)
@@ -212,7 +213,7 @@ pub fn Lane.gaps(self) -> List<Distance> {
 
 // Returns the free space between the entrance and the last item, or the exit if there are no items.
 pub fn Lane.room_at_entrance(self) -> Distance {
-  tested claim never panics
+  claim never panics
   tested claim result == @limit_of(@size())
 
   @row.room

@@ -6,8 +6,15 @@ part of row
 // full chunk, so that a few insertions don't split them again.
 const join_size = capacity * 3 / 4
 
-// Puts an item behind all the others, on a row that has items and no gates.
+// Whether an item would fit behind all the others, on a row that has items and no gates.
+pub inline fn Row.can_feed(self, start: Int, length: Length) -> Bool {
+  0 <= start <= @room - length and @size > 0 and @stops.gates.is_empty()
+}
+
+// Puts an item behind all the others, without a search.
 pub inline fn Row.feed(edit self, start: Distance, length: Length, take value: T) {
+  require @can_feed(start, length)
+
   if @chunk(@chunks.size() - 1).end == capacity { @split(@chunks.size() - 1, capacity, @room) }
   @chunk(@chunks.size() - 1).push(@room - start - length, length, value)
   @room = start
