@@ -7,7 +7,6 @@ pub module
 
 part terms
 
-import hint
 import ./core/chunk
 import ./core/row { Gap, Row }
 
@@ -95,8 +94,8 @@ pub fn Lane.insert(edit self, start: Int, length: Length, take value: T) fails R
   }
 }
 
+// This is kept apart so that `insert` stays small for the usual case, which is feeding the lane.
 fn Lane.insert_anywhere(edit self, start: Int, length: Length, take value: T) fails Refusal {
-  hint.no_inline()
   @row.insert(@gap_for(start, length), start, length, value)
 }
 

@@ -2,8 +2,6 @@
 
 part of row
 
-import hint
-
 // An item that left by the exit. By the end of that advance, its front would have been `overshoot`
 // past the exit.
 pub data Departed<T: Owned> { length: Length, overshoot: Distance, value: T }
@@ -32,8 +30,8 @@ pub inline fn Row.depart(edit self, distance: Distance) -> List<Departed<T>> {
   departed
 }
 
+// This is kept apart so that `depart`, which is inlined into its caller's loop, stays small.
 fn Row.depart_rest(edit self, distance: Distance, edit departed: List<Departed<T>>) {
-  hint.no_inline()
   while @is_first_leaving(distance) { departed.push(@take_first(distance)) }
 }
 
@@ -63,7 +61,6 @@ inline fn Row.has_item_past_every_gate(self) -> Bool {
 }
 
 fn Row.pass_empty_first_chunk(edit self, freed: Distance) {
-  hint.no_inline()
   @drop_vacant_slots()
   if @size == 0 {
     (@lead, @room) = (0, @length)
@@ -97,7 +94,6 @@ pub fn Row.advance(edit self, full_distance: Distance) {
 // Advances the gates' sections, given how far the item ahead of them went. Returns how far the last
 // item went.
 fn Row.advance_behind_gates(edit self, moved_ahead: Distance, distance: Distance) -> Distance {
-  hint.no_inline()
   var moved = moved_ahead
   for number in 1..=@stops.gates.size {
     gate_end = @end_of_section(number)
@@ -158,7 +154,6 @@ inline fn Row.close_up(
 
 // Sets the odometer back to 0 before it overflows.
 fn Row.reset_odometer(edit self) {
-  hint.no_inline()
   for index in 1..@chunks.size() { @chunks.mark(index) = @top_of(index) }
   @odometer = 0
   for number in 0..=@stops.gates.size { @stops.queue(number).lag = 0 }

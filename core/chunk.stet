@@ -1,8 +1,6 @@
 // A run of neighboring items: each one's value, its length, and the gap ahead of it. Slot 0 is the
 // nearest to the exit.
 
-import hint
-
 // With 8-byte values, a chunk of this many just fills one of the allocator's block sizes.
 pub const capacity = 92
 
@@ -61,7 +59,6 @@ inline fn Chunk.set_number(edit self, index: Int, number: Distance) {
 }
 
 fn Chunk.set_wide_number(edit self, index: Int, number: Distance) {
-  hint.no_inline()
   if @wide is none {
     var wide = Box.of([0; 2 * capacity])
     for at in 0..2 * capacity { wide[at] = @narrow[at] }

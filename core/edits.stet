@@ -74,7 +74,6 @@ fn Row.make_room_at(edit self, gap: Gap) -> Place {
 
 // Moves a chunk's items, from a slot on, to a new chunk. `rear` is that of the last one that stays.
 fn Row.split(edit self, index: Size, slot: Size, rear: Distance) {
-  hint.no_inline()
   var chunk = Chunk<T>.empty()
   chunk.take_from(edit @chunk(index), slot)
   @chunks.insert_behind(index, chunk)
