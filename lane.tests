@@ -284,3 +284,27 @@ test "the odometer starts again before it overflows, and items are still found" 
 
   expect lane.get(most - 100) == 99 and lane.get(most / 2 - 500) == 300
 }
+
+// If each call added up the gaps from an end, this would run far past its time limit.
+test "items are found without visiting the others, whether they ride or stand in a queue" {
+  count = 120_000
+  var lane = Lane<Int>.new(4 * count)
+  for id in reverse 0..count { lane.insert(2 * id, 1, id) }
+  gate = 2 * count - 1
+  lane.place_gate(gate)
+  _ = lane.advance(count / 2, :open)
+  for id in 0..count by 3 {
+    position = min(2 * id + count / 2, gate - (count - id))
+    expect lane.remove(position) == Removed { start: position, end: position + 1, value: id }
+  }
+
+  expect lane.row.is_consistent()
+}
+
+unique type Ticket { number: Int }
+
+test "a value that can't be copied rides the lane" {
+  var lane = Lane<Ticket>.new(10)
+  lane.insert(0, 2, Ticket { number: 7 })
+  expect lane.advance(9, :open).map(item => item.value.number) == [7]
+}
