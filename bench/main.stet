@@ -76,6 +76,11 @@ fn time_unusual_lanes() {
     _ = belt.advance(1, :closed)
   })
 
+  report("pick its items off at the exit, one by one", 10_000, _ => {
+    _ = belt.remove(head)
+    _ = belt.advance(2, :closed)
+  })
+
   belt = Lane<Int>.new(3_000_000)
   report("put 1,000,000 items each ahead of the last", 1_000_000, id => belt.insert(3 * id, 2, id))
 }

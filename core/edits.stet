@@ -101,6 +101,12 @@ pub data Removed<T: Owned> { start: Distance, end: Distance, value: T }
 
 // Takes out the item behind a gap. Its space and the gaps around it become one gap.
 pub fn Row.remove(edit self, gap: Gap) -> Removed<T> {
+  // The first item can go as if it had just reached the exit, which shifts no others.
+  if gap.place == @first and @has_item_past_every_gate() {
+    item = @take_first(@lead)
+    return Removed { start: gap.start - item.length, end: gap.start, value: take item.value }
+  }
+
   place = @prepare_to_edit(gap.place)
   index = index_of(place)
   start = gap.start - @length_at(place)
