@@ -112,7 +112,7 @@ fn Lane.gap_for(self, start: Int, length: Length) -> Gap fails Refusal {
   if start < 0 or start > @length() - length { fail :off_lane }
   gap = @row.locate(start)
   if start < gap.start or start + length > gap.end { fail :occupied }
-  if @row.stops.has_gate_between(start, start + length) { fail :across_gate }
+  if @row.gates.has_between(start, start + length) { fail :across_gate }
   gap
 }
 
@@ -176,11 +176,11 @@ pub fn Lane.has_gate(self, position: Int) -> Bool {
   claim never panics
   tested claim result == @is_gate(position)
 
-  @row.stops.has_gate(position)
+  @row.gates.has(position)
 }
 
 // Returns the gates' positions, beginning with the nearest to the exit.
-pub fn Lane.gates(self) -> List<Distance> { @row.stops.gates.map(gate => gate.position) }
+pub fn Lane.gates(self) -> List<Distance> { @row.gates.list.map(gate => gate.position) }
 
 // Returns every item, beginning with the nearest to the exit.
 pub fn Lane.items(self) -> List<Item<T>> {

@@ -219,6 +219,74 @@ test "advancing does no work for items that ride along or stand in a queue" {
   expect left == count and lane.gaps() == [6 * count]
 }
 
+// Returns a lane whose items of length 5 touch each other, from the entrance to 100 short of the
+// exit.
+fn packed_lane(count: Int) -> Lane<Int> {
+  var lane = Lane<Int>.new(5 * count + 100)
+  for id in 0..count { lane.insert(5 * (count - 1 - id), 5, id) }
+  lane
+}
+
+// Advances by 1 with the exit open, and tops up the lane. Returns how many items left.
+fn tick_and_feed(edit lane: Lane<Int>) -> Int {
+  left = lane.advance(1, :open).size
+  if lane.room_at_entrance() >= 5 { lane.insert(lane.room_at_entrance() - 5, 5, 0) }
+  left
+}
+
+// If the queue were read again for each item that goes, this would run far past its time limit.
+test "a gate lets a queue go one item at a time, without visiting the rest" {
+  count = 100_000
+  var lane = packed_lane(count), left = 0
+  for tick in 0..200_000 {
+    if tick % 10 == 9 { lane.remove_gate(5 * count) } else { lane.place_gate(5 * count) }
+    left += tick_and_feed(edit lane)
+  }
+
+  expect left == 19_990 and lane.row.is_consistent()
+}
+
+test "so do several gates in one queue, whether or not they're lifted together" {
+  count = 60_000
+  stagger = each(0, 3)
+  var lane = packed_lane(count), left = 0
+  for tick in 0..50_000 {
+    for number in 1..=3 {
+      gate = 5 * count * number / 3
+      is_lifted = (tick + stagger * number) % 10 == 9
+      if is_lifted { lane.remove_gate(gate) } else { lane.place_gate(gate) }
+    }
+
+    left += tick_and_feed(edit lane)
+  }
+
+  expect left == 4990 and lane.row.is_consistent()
+}
+
+test "a queue isn't read again when items are picked out of it, or put in at its head" {
+  count = 100_000
+  gate = 5 * count
+  depth = each(1, 6, gate / 2)
+  var lane = packed_lane(count)
+  lane.place_gate(gate)
+  for _ in 0..10_000 {
+    item = lane.remove(gate - depth) else panic("the queue has closed up")
+    if depth == 1 { lane.insert(item.start, 5, item.value) }
+    for _ in 0..5 { expect tick_and_feed(edit lane) == 0 }
+  }
+
+  expect lane.size() == count and lane.row.is_consistent()
+}
+
+test "the items that a gate lets go aren't each remembered as a queue" {
+  var lane = packed_lane(2000)
+  for tick in 0..5000 {
+    if tick % 10 == 9 { lane.remove_gate(2000) } else { lane.place_gate(2000) }
+    _ = tick_and_feed(edit lane)
+    expect lane.row.queue_count() <= 1
+  }
+}
+
 // Makes one call at random, on a lane that's large enough to have several chunks.
 fn disturb(edit lane: Lane<Int>, id: Int, edit rng: Rng) {
   position = rng.below(lane.length())

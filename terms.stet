@@ -7,7 +7,7 @@ pub spec fn Lane.start_of(self, index: Int) -> Int { @row.item(index).start }
 pub spec fn Lane.end_of(self, index: Int) -> Int { @row.item(index).end }
 
 pub spec fn Lane.is_gate(self, position: Int) -> Bool {
-  @row.stops.gates.any(gate => gate.position == position)
+  @row.gates.list.any(gate => gate.position == position)
 }
 
 // Where the free space ahead of an item ends, which is at the item ahead or else at the exit.

@@ -41,6 +41,18 @@ fn time_lane(count: Int) {
   report("advance, with 100 gates", 10_000, _ => { _ = belt.advance(1, :open) })
 }
 
+// Times a gate that lets a queue go one item at a time.
+fn time_metering(count: Int) {
+  gate = 5 * count
+  var belt = Lane<Int>.new(gate + 100)
+  for id in reverse 0..count { belt.insert(5 * id, 5, id) }
+  report("advance, with a gate lifted one tick in ten", 100_000, tick => {
+    if tick % 10 == 9 { belt.remove_gate(gate) } else { belt.place_gate(gate) }
+    _ = belt.advance(1, :open)
+    if belt.room_at_entrance() >= 5 { belt.insert(belt.room_at_entrance() - 5, 5, tick) }
+  })
+}
+
 // Times lanes that are nothing like those in plant.stet.
 fn time_unusual_lanes() {
   Console.print("Unusual lanes")
@@ -86,6 +98,10 @@ fn time_unusual_lanes() {
 }
 
 fn main() {
-  for count in [1000, 10_000, 1_000_000] { time_lane(count) }
+  for count in [1000, 10_000, 1_000_000] {
+    time_lane(count)
+    time_metering(count)
+  }
+
   time_unusual_lanes()
 }

@@ -13,7 +13,7 @@ pub inline fn Row.prefetch_first_item(self) { @chunk(0).prefetch(@first) }
 // Moves every item by a distance if it's plain that nothing stops or leaves, and says whether it
 // did.
 pub inline fn Row.ride(edit self, distance: Distance) -> Bool {
-  if distance > @lead or not @stops.gates.is_empty() { return false }
+  if distance > @lead or not @gates.list.is_empty() { return false }
   @odometer = @odometer.checked_add(distance) else return false
   @lead -= distance
   @room += distance
@@ -40,8 +40,9 @@ inline fn Row.is_first_leaving(self, distance: Distance) -> Bool {
 }
 
 inline fn Row.take_first(edit self, distance: Distance) -> Departed<T> {
-  edit chunk = @chunk(0)
   slot = @first
+  if @queues.starts_at(0, slot) { @queues.drop_head(0, @next(slot)) }
+  edit chunk = @chunk(0)
   length = chunk.length(slot)
   item = Departed { length, overshoot: distance - @lead, value: chunk.vacate(slot) }
   @size -= 1
@@ -57,7 +58,7 @@ inline fn Row.take_first(edit self, distance: Distance) -> Departed<T> {
 }
 
 inline fn Row.has_item_past_every_gate(self) -> Bool {
-  if @stops.gates.first() is some(gate) { gate.head > @first } else { @size > 0 }
+  if @gates.list.first() is some(gate) { gate.head > @first } else { @size > 0 }
 }
 
 fn Row.pass_empty_first_chunk(edit self, freed: Distance) {
@@ -79,82 +80,108 @@ pub fn Row.advance(edit self, full_distance: Distance) {
   @odometer += distance
 
   // How far the last of the items that have been dealt with went.
-  var moved = 0
+  var moved = 0, guess: Size = 0
   end = @end_of_section(0)
   if end > @first {
     moved = min(distance, @lead)
     @lead -= moved
-    if moved < distance { moved = @close_up(0, @first, end, moved, distance) }
+    if moved < distance { moved = @close_up(@first, end, moved, distance, edit guess) }
   }
 
-  if not @stops.gates.is_empty() { moved = @advance_behind_gates(moved, distance) }
+  if not @gates.list.is_empty() { moved = @advance_behind_gates(moved, distance) }
   @room += moved
 }
 
 // Advances the gates' sections, given how far the item ahead of them went. Returns how far the last
 // item went.
 fn Row.advance_behind_gates(edit self, moved_ahead: Distance, distance: Distance) -> Distance {
-  var moved = moved_ahead
-  for number in 1..=@stops.gates.size {
+  var moved = moved_ahead, guess: Size = 0
+  for number in 1..=@gates.list.size {
     gate_end = @end_of_section(number)
-    head = @stops.gates[number - 1].head
+    head = @gates.list[number - 1].head
     if head == gate_end { continue }
     gap = @gap_at(head) + moved
-    edit gate = @stops.gates[number - 1]
+    edit gate = @gates.list[number - 1]
     moved = min(distance, min(gate.position - gate.head_front, gap))
     gate.head_front += moved
     @set_gap(head, gap - moved)
-    if moved < distance { moved = @close_up(number, head, gate_end, moved, distance) }
+    if moved < distance {
+      moved = @close_up(head, gate_end, moved, distance, edit guess)
+    }
   }
 
   moved
 }
 
 inline fn Row.end_of_section(self, number: Size) -> Place {
-  if number < @stops.gates.size { @stops.gates[number].head } else { @entrance() }
+  if number < @gates.list.size { @gates.list[number].head } else { @entrance() }
 }
 
 // Advances the rest of a section whose head fell short, by closing its gaps one after another.
-// Returns how far its last item went.
+// Returns how far its last item went. `guess` is the likely number of the next queue to be stopped.
 inline fn Row.close_up(
   edit self,
-  number: Size,
   head: Place,
   end: Place,
   head_moved: Distance,
   distance: Distance,
+  edit guess: Size,
 ) -> Distance {
-  lag = @stops.queue(number).lag + (distance - head_moved)
-  var place = max(@stops.queue(number).end, head), moved = head_moved
-  while place < end {
-    index = index_of(place)
-    if place > head {
-      gap = @chunk(index).gap(slot_of(place))
-      if gap > distance - moved {
-        @chunk(index).set_gap(slot_of(place), gap - (distance - moved))
-        moved = distance
-        break
-      }
-
-      @chunk(index).set_gap(slot_of(place), 0)
-      moved += gap
-    }
-
-    place = @next(place)
-    if index_of(place) > index {
-      top = @chunks.mark(index + 1) + (@odometer - (distance - moved))
-      @chunks.mark(index + 1) = top - (@odometer - lag)
-      @chunk(index + 1).has_queued_mark = true
-    }
+  var moved = head_moved, number = @hold_back_head(head, distance - moved, guess)
+  while @queues.list[number].end < end {
+    place = @queues.list[number].end
+    gap = @chunk(index_of(place)).gap(slot_of(place))
+    step = min(gap, distance - moved)
+    @chunk(index_of(place)).set_gap(slot_of(place), gap - step)
+    moved += step
+    if moved == distance { break }
+    number = @hold_back_next(number, distance - moved)
   }
 
-  @stops.queue(number) = Queue { end: place, lag }
+  guess = number + 1
   moved
+}
+
+// Notes that a section's head fell short, along with its queue, and returns that queue's number.
+inline fn Row.hold_back_head(edit self, head: Place, shortfall: Distance, guess: Size) -> Size {
+  number = if @queues.starts_at(guess, head) { guess } else { @queues.count_ahead_of(head) }
+  if @queues.starts_at(number, head) {
+    @queues.list[number].lag += shortfall
+  } else {
+    end = @hold_back_item(head, shortfall, shortfall)
+    @queues.list.insert(number, Queue { start: head, end, lag: shortfall })
+  }
+
+  number
+}
+
+// Does the same for the item behind a queue, which has run into it.
+inline fn Row.hold_back_next(edit self, number: Size, shortfall: Distance) -> Size {
+  queue = @queues.list[number]
+  if @queues.starts_at(number + 1, queue.end) {
+    @queues.list[number + 1].lag += shortfall
+    return @merge_when_due(number)
+  }
+
+  @queues.list[number].end = @hold_back_item(queue.end, shortfall, queue.lag)
+  number
+}
+
+// Corrects any mark behind an item that fell short, and is joining a queue that has this lag.
+// Returns the place behind the item.
+inline fn Row.hold_back_item(edit self, place: Place, shortfall: Distance, lag: Distance) -> Place {
+  next = @next(place)
+  index = index_of(next)
+  if index > index_of(place) {
+    @set_mark(index, @chunks.mark(index) + (@odometer - shortfall), lag)
+  }
+
+  next
 }
 
 // Sets the odometer back to 0 before it overflows.
 fn Row.reset_odometer(edit self) {
   for index in 1..@chunks.size() { @chunks.mark(index) = @top_of(index) }
   @odometer = 0
-  for number in 0..=@stops.gates.size { @stops.queue(number).lag = 0 }
+  for edit queue in @queues.list { queue.lag = 0 }
 }

@@ -8,7 +8,7 @@ const join_size = capacity * 3 / 4
 
 // Whether an item would fit behind all the others, on a row that has items and no gates.
 pub inline fn Row.can_feed(self, start: Int, length: Length) -> Bool {
-  0 <= start <= @room - length and @size > 0 and @stops.gates.is_empty()
+  0 <= start <= @room - length and @size > 0 and @gates.list.is_empty()
 }
 
 // Puts an item behind all the others, without a search.
@@ -25,21 +25,8 @@ pub inline fn Row.feed(edit self, start: Distance, length: Length, take value: T
 pub fn Row.insert(edit self, gap: Gap, start: Distance, length: Length, take value: T) {
   place = @make_room_at(gap)
   front = start + length
-  number = @stops.count_ahead_of(front - 1)
-  if number == 0 {
-    if place == 0 { @cut_queue(0, place) }
-  } else if place == @stops.gates[number - 1].head {
-    @cut_queue(number, place)
-    @stops.gates[number - 1].head_front = front
-  }
-
-  // The gates that the item is past now have one more item before their own.
-  for edit gate in @stops.gates[number..] {
-    if index_of(gate.head) > index_of(place) { break }
-    gate.head += 1
-    gate.queue.end += Int(index_of(gate.queue.end) == index_of(place))
-  }
-
+  @gates.note_inserted(place, front)
+  @queues.follow(:inserted(place))
   @chunk(index_of(place)).insert(slot_of(place), 0, length, value)
   @set_gap(place, gap.end - front)
   @set_gap(place + 1, start - gap.start)
@@ -56,7 +43,7 @@ inline fn Row.prepare_to_edit(edit self, place: Place) -> Place {
 
 fn Row.drop_vacant_slots(edit self) {
   @chunk(0).shift(@first, 0)
-  @stops.note_shifted(@first)
+  @follow(:shifted(@first))
   @first = 0
 }
 
@@ -77,7 +64,7 @@ fn Row.split(edit self, index: Size, slot: Size, rear: Distance) {
   var chunk = Chunk<T>.empty()
   chunk.take_from(edit @chunk(index), slot)
   @chunks.insert_behind(index, chunk)
-  @stops.note_split(index, slot)
+  @follow(:split(place_of(index, slot)))
   @set_top(index + 1, rear)
 }
 
@@ -93,7 +80,12 @@ fn Row.join(edit self, index: Size) {
     @chunk(index).take_from(edit next.value, 0)
   }
 
-  @stops.note_joined(index, size)
+  @follow(:joined(place_of(index, size)))
+}
+
+inline fn Row.follow(edit self, move: Move) {
+  @gates.follow(move)
+  @queues.follow(move)
 }
 
 // An item that was taken off the lane, and where it stood.
@@ -114,17 +106,15 @@ pub fn Row.remove(edit self, gap: Gap) -> Removed<T> {
   next_front = start - @gap_at(behind)
 
   // A queue that loses its head is still a queue.
-  number = @stops.count_ahead_of(gap.start - 1)
-  if number > 0 and place == @stops.gates[number - 1].head {
-    @stops.gates[number - 1].head_front = next_front
-  } else if place > 0 {
-    @cut_queue(number, place)
-  }
+  @part_queue(place)
+  number = @queues.count_ahead_of(place)
+  if @queues.starts_at(number, place) { @queues.drop_head(number, behind) }
 
   value = @chunk(index).remove(slot_of(place))
   @size -= 1
   next = if index_of(behind) == index or @chunk(index).end == 0 { place } else { behind }
-  @stops.note_removed(place, next)
+  @gates.note_removed(place, gap.start, next, next_front)
+  @queues.follow(:removed(place, next))
   if @chunk(index).end == 0 and index_of(behind) > index { @join(index) }
   if next != place { @set_top(index + 1, gap.end) }
   if next == 0 {
@@ -147,20 +137,8 @@ fn Row.join_if_small(edit self, index: Size) {
   }
 }
 
-// Forgets that the items from a place on are in a stop's queue.
-fn Row.cut_queue(edit self, number: Size, place: Place) {
-  end = @stops.queue(number).end
-  if end <= place { return }
-  for index in index_of(place) + 1..=index_of(end) {
-    @chunks.mark(index) = @top_of(index) - @odometer
-    @chunk(index).has_queued_mark = false
-  }
-
-  @stops.queue(number).end = place
-}
-
 pub fn Row.place_gate(edit self, position: Distance) {
-  if @stops.has_gate(position) { return }
+  if @gates.has(position) { return }
   gap = @locate(position)
   var head = gap.place, head_front = gap.start
   if head_front > position {
@@ -168,25 +146,16 @@ pub fn Row.place_gate(edit self, position: Distance) {
     head_front -= @length_at(gap.place) + @gap_at(head)
   }
 
-  number = @stops.count_ahead_of(position)
-  @cut_queue(number, head)
-  @stops.gates.insert(number, Gate { position, head, head_front, queue: Queue { end: head } })
+  @part_queue(head)
+  @gates.list.insert(@gates.count_ahead_of(position), Gate { position, head, head_front })
 }
 
 pub fn Row.remove_gate(edit self, position: Int) -> Bool {
-  if not @stops.has_gate(position) { return false }
-  index = @stops.count_ahead_of(position)
-  gate = @stops.gates[index]
-
-  // If no item is between this gate and the next stop, that one takes over its queue.
-  if index == 0 and gate.head == @first {
-    @stops.exit = gate.queue
-  } else if index > 0 and @stops.gates[index - 1].head == gate.head {
-    @stops.gates[index - 1] = Gate { ..gate, position: @stops.gates[index - 1].position }
-  } else {
-    @cut_queue(index + 1, gate.head)
-  }
-
-  @stops.gates.remove(index)
+  if not @gates.has(position) { return false }
+  gate_number = @gates.count_ahead_of(position)
+  head = @gates.list[gate_number].head
+  number = @queues.count_ahead_of(head)
+  if @queues.starts_at(number, head) { @forget_if_short(number) }
+  @gates.remove(gate_number)
   true
 }

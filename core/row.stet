@@ -5,11 +5,13 @@
 // its top, which is the rear of the item ahead of it. A mark is relative to something that moves as
 // that item does, so advancing only rewrites it when the item joins a queue.
 
-part advance, edits, rules
+part advance, edits, queueing, rules
 
 import ./chunk { Chunk, Distance, Length, capacity }
 import ./chunks { Chunks }
-import ./stops { Gate, Place, Queue, Stops, index_of, place_of, slot_of }
+import ./gates { Gate, Gates }
+import ./places { Move, Place, index_of, place_of, slot_of }
+import ./queues { Queue, Queues }
 
 pub type Row<T: Owned> {
   // The gap ahead of the first item, which is 0 in its chunk. With no items, this is 0 too.
@@ -25,7 +27,8 @@ pub type Row<T: Owned> {
   first: Place,
   pub readonly size: Size,
   pub readonly length: Length,
-  pub readonly stops: Stops,
+  pub readonly gates: Gates,
+  queues: Queues,
 
   // None is empty unless it's the only one. A chunk's mark is its top, less the odometer, or less
   // how far its queue has moved if the item is in one.
@@ -43,7 +46,8 @@ pub fn Row.new(length: Length) -> Row<T> {
     first: 0,
     size: 0,
     length,
-    stops: Stops {},
+    gates: Gates {},
+    queues: Queues {},
     chunks: Chunks(),
   }
 }
@@ -93,14 +97,17 @@ inline fn Row.set_gap(edit self, place: Place, gap: Distance) {
 inline fn Row.top_of(self, index: Size) -> Distance {
   if index == 0 { return @length - @lead }
   if not @chunk(index).has_queued_mark { return @chunks.mark(index) + @odometer }
-  @chunks.mark(index) + (@odometer - @stops.queue_ahead_of(index).lag)
+  @chunks.mark(index) + (@odometer - (@queues.lag_ahead_of(index) else 0))
 }
 
 fn Row.set_top(edit self, index: Size, top: Distance) {
-  queue = @stops.queue_ahead_of(index)
-  is_queued = index <= index_of(queue.end)
-  @chunks.mark(index) = top - (@odometer - if is_queued { queue.lag } else { 0 })
-  @chunk(index).has_queued_mark = is_queued
+  @set_mark(index, top, @queues.lag_ahead_of(index))
+}
+
+// Records a chunk's top, relative to a queue that has this lag, or to none.
+inline fn Row.set_mark(edit self, index: Size, top: Distance, lag: Distance?) {
+  @chunks.mark(index) = top - (@odometer - (lag else 0))
+  @chunk(index).has_queued_mark = lag is not none
 }
 
 // Returns the gap ahead of the first item whose rear isn't past a position. So either that item

@@ -14,9 +14,9 @@ pub fn Row.item(self, index: Int) -> Item<T> {
   Item { start: end - @length_at(place), end, value: @value(place) }
 }
 
-// Whether the lengths and gaps add up, and all that the marks and the stops remember is true.
+// Whether the lengths and gaps add up, and all that the marks, gates and queues remember is true.
 pub fn Row.is_consistent(self) -> Bool {
-  if not @has_sound_chunks() or not @has_sound_stops() { return false }
+  if not @has_sound_chunks() or not @has_sound_gates() or not @has_sound_queues() { return false }
   if @size == 0 {
     return @first == 0 and @lead == 0 and @room == @length and @is_described(0, 0)
   }
@@ -35,6 +35,8 @@ pub fn Row.is_consistent(self) -> Bool {
   @chunk(0).gap(@first) == 0 and rear == @room and @is_described(place, 0)
 }
 
+pub fn Row.queue_count(self) -> Size { @queues.list.size }
+
 fn Row.has_sound_chunks(self) -> Bool {
   var count = 0
   for index in 0..@chunks.size() {
@@ -50,17 +52,24 @@ fn Row.has_sound_chunks(self) -> Bool {
   count == @size
 }
 
-// Whether the stops are in order, and each one's queue is within its section.
-fn Row.has_sound_stops(self) -> Bool {
+fn Row.has_sound_gates(self) -> Bool {
   var ceiling = @length
-  for number in 0..=@stops.gates.size {
-    queue = @stops.queue(number)
-    if not @is_place(queue.end) or queue.end > @end_of_section(number) { return false }
-    if queue.lag > @odometer { return false }
-    if number == 0 { continue }
-    gate = @stops.gates[number - 1]
-    if gate.position > ceiling or not @is_place(gate.head) or gate.head > queue.end { return false }
+  for gate in @gates.list {
+    if gate.position > ceiling or not @is_place(gate.head) { return false }
     ceiling = gate.position - 1
+  }
+
+  true
+}
+
+// Whether the queues are in order, and each is within a section.
+fn Row.has_sound_queues(self) -> Bool {
+  var floor = @first
+  for queue in @queues.list {
+    if not floor <= queue.start < queue.end or queue.lag > @odometer { return false }
+    if not @is_place(queue.start) or not @is_place(queue.end) { return false }
+    if @gates.list.any(gate => queue.start < gate.head < queue.end) { return false }
+    floor = queue.end
   }
 
   true
@@ -71,21 +80,20 @@ fn Row.is_place(self, place: Place) -> Bool {
     or (index_of(place) < @chunks.size() and slot_of(place) < @chunk(index_of(place)).end)
 }
 
-// Whether the stops are right about the item at a place, or the entrance, whose front is here.
+// Whether the gates and queues are right about the item at a place, or the entrance, whose front is
+// here.
 fn Row.is_described(self, place: Place, front: Distance) -> Bool {
-  for index, gate in @stops.gates {
+  for index, gate in @gates.list {
     if (place >= gate.head) != (front <= gate.position) { return false }
-    if gate.head < place < gate.queue.end and @gap_at(place) > 0 { return false }
     if gate.head == place < @end_of_section(index + 1) and gate.head_front != front { return false }
   }
 
-  not (@first < place < @stops.exit.end and @gap_at(place) > 0)
+  @gap_at(place) == 0 or not @queues.list.any(queue => queue.start < place < queue.end)
 }
 
 // Whether a chunk's mark is right, if this is its top.
 fn Row.is_marked(self, index: Size, top: Distance) -> Bool {
-  queue = @stops.queue_ahead_of(index)
-  is_queued = index <= index_of(queue.end)
-  @chunk(index).has_queued_mark == is_queued
-    and @chunks.mark(index) == top - (@odometer - if is_queued { queue.lag } else { 0 })
+  lag = @queues.list.first_where(queue => queue.start < place_of(index, 0) <= queue.end)?.lag
+  @chunk(index).has_queued_mark == (lag is not none)
+    and @chunks.mark(index) == top - (@odometer - (lag else 0))
 }

@@ -1,0 +1,57 @@
+// Where items are stored, and how an edit changes that.
+
+import ./chunk { capacity }
+
+// A chunk's index and a slot in one number. Places are in the items' order, beginning with the
+// nearest to the exit. The slot after the last item's stands for the entrance.
+pub type Place = Size
+
+// The next power of two above `capacity`, since a slot can be that when it stands for the entrance.
+const stride = 1 << u64(capacity).bit_width()
+
+pub inline fn place_of(index: Size, slot: Size) -> Place { index * stride + slot }
+pub inline fn index_of(place: Place) -> Size { place / stride }
+pub inline fn slot_of(place: Place) -> Size { place % stride }
+
+// An edit that gives some items new places.
+pub type Move =
+  // The first chunk lost this many vacant slots from its start.
+  | shifted(Size)
+  // The items from this place to the end of its chunk went to a new chunk behind it.
+  | split(Place)
+  // The chunk that ended at this place took in the items of the next.
+  | joined(Place)
+  // An item was put at this place.
+  | inserted(Place)
+  // The item at the first place was taken out, and the one that was behind it is now at the second.
+  | removed(Place, Place)
+
+// Returns the new place of an item, or of the one behind it if it was removed.
+pub inline fn Move.follow(self, place: Place) -> Place {
+  index = index_of(place)
+  match self {
+    :shifted(count) => if index == 0 { place - count } else { place }
+    :split(at) if place < at => place
+    :split(at) => place + stride - if index == index_of(at) { slot_of(at) } else { 0 }
+    :joined(at) if index <= index_of(at) => place
+    :joined(at) => place - stride + if index == index_of(at) + 1 { slot_of(at) } else { 0 }
+    :inserted(at) => place + Int((place >= at) & (index == index_of(at)))
+    :removed(at, next) if place == at => next
+    :removed(at, _) => place - Int((place > at) & (index == index_of(at)))
+  }
+}
+
+// Does the same for the end of a run of items. One that's put right behind the run isn't in it.
+pub inline fn Move.follow_end(self, end: Place) -> Place {
+  if self is :inserted(at) and end == at { end } else { @follow(end) }
+}
+
+// Returns the first chunk whose items may have moved.
+pub inline fn Move.first_index(self) -> Size {
+  match self {
+    :shifted(_) => 0
+    :split(at) | :joined(at) | :inserted(at) | :removed(at, _) => index_of(at)
+  }
+}
+
+pub inline fn Move.is_within_a_chunk(self) -> Bool { self is not :split(_) | :joined(_) }
