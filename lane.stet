@@ -8,7 +8,8 @@ pub module
 part terms
 
 import ./core/chunk
-import ./core/row { Gap, Row }
+import ./core/row { Row }
+import ./core/store { Gap }
 
 pub type Distance = chunk.Distance
 pub type Length = chunk.Length
@@ -19,7 +20,7 @@ pub type Lane<T: Owned> { row: Row<T> }
 pub type Exit = open | closed
 
 // An item as it stands on the lane. It borrows its value from the lane.
-pub type Item<T: Owned> = row.Item<T>
+pub type Item<T: Owned> = store.Item<T>
 
 // An item that was taken off the lane, and where it stood.
 pub type Removed<T: Owned> = row.Removed<T>
@@ -48,10 +49,10 @@ pub fn Lane.new(length: Length) -> Lane<T> {
   Lane { row: Row(length) }
 }
 
-pub fn Lane.length(self) -> Length { @row.length }
+pub fn Lane.length(self) -> Length { @row.store.length }
 
 // Returns the number of items.
-pub fn Lane.size(self) -> Size { @row.size }
+pub fn Lane.size(self) -> Size { @row.store.size }
 
 // Moves each item forward by a distance, or as far as it can go, and returns those that left, in
 // the order that they left. An item leaves, whole, as soon as its front would pass an open exit.
@@ -62,7 +63,7 @@ pub fn Lane.advance(edit self, distance: Distance, exit: Exit) -> List<Departed<
     and @size() + result.size == (old self).size()
   tested claim every i, item in result { (old self).departs_as(i, item, distance) }
 
-  @row.prefetch_first_item()
+  @row.store.prefetch_first_item()
   if @row.ride(distance) { return [] }
   if exit == :closed {
     @row.advance(distance)
@@ -207,7 +208,7 @@ pub fn Lane.gaps(self) -> List<Distance> {
   tested claim range_list(0, @size()).sum(i => @end_of(i) - @start_of(i)) + result.sum()
     == @length()
 
-  @row.gaps()
+  @row.store.gaps()
 }
 
 // Returns the free space between the entrance and the last item, or the exit if there are no items.
@@ -215,7 +216,7 @@ pub fn Lane.room_at_entrance(self) -> Distance {
   claim never panics
   tested claim result == @limit_of(@size())
 
-  @row.room
+  @row.store.room
 }
 
 // Every item is wholly on the lane, and wholly behind those that are listed before it.

@@ -6,17 +6,13 @@ part of row
 // past the exit.
 pub data Departed<T: Owned> { length: Length, overshoot: Distance, value: T }
 
-// Whether an item leaves is hard to predict. Asking for it early lets its load overlap with the
-// processor's recovery from a wrong guess.
-pub inline fn Row.prefetch_first_item(self) { @chunk(0).prefetch(@first) }
-
 // Moves every item by a distance if it's plain that nothing stops or leaves, and says whether it
 // did.
 pub inline fn Row.ride(edit self, distance: Distance) -> Bool {
-  if distance > @lead or not @gates.list.is_empty() { return false }
+  if distance > @store.lead or not @gates.list.is_empty() { return false }
   @odometer = @odometer.checked_add(distance) else return false
-  @lead -= distance
-  @room += distance
+  @store.shrink_lead(distance)
+  @store.grow_room(distance)
   true
 }
 
@@ -25,71 +21,52 @@ pub inline fn Row.depart(edit self, distance: Distance) -> List<Departed<T>> {
   if not @is_first_leaving(distance) { return [] }
 
   // It's usually just one, and a literal is allocated faster than a list that grows.
-  var departed: List<Departed<T>> = [@take_first(distance)]
+  var departed: List<Departed<T>> = [@depart_first(distance)]
   if @is_first_leaving(distance) { @depart_rest(distance, edit departed) }
   departed
 }
 
 // This is kept apart so that `depart`, which is inlined into its caller's loop, stays small.
 fn Row.depart_rest(edit self, distance: Distance, edit departed: List<Departed<T>>) {
-  while @is_first_leaving(distance) { departed.push(@take_first(distance)) }
+  while @is_first_leaving(distance) { departed.push(@depart_first(distance)) }
 }
 
 inline fn Row.is_first_leaving(self, distance: Distance) -> Bool {
-  @lead < distance and @has_item_past_every_gate()
+  @store.lead < distance and @has_item_past_every_gate()
 }
 
-inline fn Row.take_first(edit self, distance: Distance) -> Departed<T> {
-  slot = @first
-  if @queues.starts_at(0, slot) { @queues.drop_head(0, @next(slot)) }
-  edit chunk = @chunk(0)
-  length = chunk.length(slot)
-  item = Departed { length, overshoot: distance - @lead, value: chunk.vacate(slot) }
-  @size -= 1
-  @first = slot + 1
-  if slot + 1 < chunk.end {
-    @lead += length + chunk.gap(slot + 1)
-    chunk.set_gap(slot + 1, 0)
-  } else {
-    @pass_empty_first_chunk(@lead + length)
+inline fn Row.depart_first(edit self, distance: Distance) -> Departed<T> {
+  Departed {
+    length: @store.first_length(),
+    overshoot: distance - @store.lead,
+    value: @take_first(),
   }
-
-  item
 }
 
 inline fn Row.has_item_past_every_gate(self) -> Bool {
-  if @gates.list.first() is some(gate) { gate.head > @first } else { @size > 0 }
-}
-
-fn Row.pass_empty_first_chunk(edit self, freed: Distance) {
-  @drop_vacant_slots()
-  if @size == 0 {
-    (@lead, @room) = (0, @length)
-  } else {
-    @join(0)
-    @lead = freed + @chunk(0).gap(0)
-    @chunk(0).set_gap(0, 0)
-  }
+  if @gates.list.first() is some(gate) { gate.head > @store.first } else { @store.size > 0 }
 }
 
 // Advances every item, with the exit closed.
 pub fn Row.advance(edit self, full_distance: Distance) {
   // No item can go farther than this, and so the odometer is seldom reset.
-  distance = min(full_distance, @length)
+  distance = min(full_distance, @store.length)
   if distance > Int.max_value() - @odometer { @reset_odometer() }
   @odometer += distance
 
   // How far the last of the items that have been dealt with went.
   var moved = 0, guess: Size = 0
   end = @end_of_section(0)
-  if end > @first {
-    moved = min(distance, @lead)
-    @lead -= moved
-    if moved < distance { moved = @close_up(@first, end, moved, distance, edit guess) }
+  if end > @store.first {
+    moved = min(distance, @store.lead)
+    @store.shrink_lead(moved)
+    if moved < distance {
+      moved = @close_up(@store.first, end, moved, distance, edit guess)
+    }
   }
 
   if not @gates.list.is_empty() { moved = @advance_behind_gates(moved, distance) }
-  @room += moved
+  @store.grow_room(moved)
 }
 
 // Advances the gates' sections, given how far the item ahead of them went. Returns how far the last
@@ -100,11 +77,11 @@ fn Row.advance_behind_gates(edit self, moved_ahead: Distance, distance: Distance
     gate_end = @end_of_section(number)
     head = @gates.list[number - 1].head
     if head == gate_end { continue }
-    gap = @gap_at(head) + moved
+    gap = @store.gap_at(head) + moved
     edit gate = @gates.list[number - 1]
     moved = min(distance, min(gate.position - gate.head_front, gap))
     gate.head_front += moved
-    @set_gap(head, gap - moved)
+    @store.set_gap(head, gap - moved)
     if moved < distance {
       moved = @close_up(head, gate_end, moved, distance, edit guess)
     }
@@ -114,7 +91,7 @@ fn Row.advance_behind_gates(edit self, moved_ahead: Distance, distance: Distance
 }
 
 inline fn Row.end_of_section(self, number: Size) -> Place {
-  if number < @gates.list.size { @gates.list[number].head } else { @entrance() }
+  if number < @gates.list.size { @gates.list[number].head } else { @store.entrance() }
 }
 
 // Advances the rest of a section whose head fell short, by closing its gaps one after another.
@@ -129,11 +106,7 @@ inline fn Row.close_up(
 ) -> Distance {
   var moved = head_moved, number = @hold_back_head(head, distance - moved, guess)
   while @queues.list[number].end < end {
-    place = @queues.list[number].end
-    gap = @chunk(index_of(place)).gap(slot_of(place))
-    step = min(gap, distance - moved)
-    @chunk(index_of(place)).set_gap(slot_of(place), gap - step)
-    moved += step
+    moved += @store.shrink_gap(@queues.list[number].end, distance - moved)
     if moved == distance { break }
     number = @hold_back_next(number, distance - moved)
   }
@@ -144,8 +117,8 @@ inline fn Row.close_up(
 
 // Notes that a section's head fell short, along with its queue, and returns that queue's number.
 inline fn Row.hold_back_head(edit self, head: Place, shortfall: Distance, guess: Size) -> Size {
-  number = if @queues.starts_at(guess, head) { guess } else { @queues.count_ahead_of(head) }
-  if @queues.starts_at(number, head) {
+  number = if @queues.has_at(guess, head) { guess } else { @queues.count_ahead_of(head) }
+  if @queues.has_at(number, head) {
     @queues.list[number].lag += shortfall
   } else {
     end = @hold_back_item(head, shortfall, shortfall)
@@ -170,10 +143,10 @@ inline fn Row.hold_back_next(edit self, number: Size, shortfall: Distance) -> Si
 // Corrects any mark behind an item that fell short, and is joining a queue that has this lag.
 // Returns the place behind the item.
 inline fn Row.hold_back_item(edit self, place: Place, shortfall: Distance, lag: Distance) -> Place {
-  next = @next(place)
+  next = @store.next(place)
   index = index_of(next)
   if index > index_of(place) {
-    @set_mark(index, @chunks.mark(index) + (@odometer - shortfall), lag)
+    @set_mark(index, @store.mark(index) + (@odometer - shortfall), lag)
   }
 
   next
@@ -181,7 +154,10 @@ inline fn Row.hold_back_item(edit self, place: Place, shortfall: Distance, lag: 
 
 // Sets the odometer back to 0 before it overflows.
 fn Row.reset_odometer(edit self) {
-  for index in 1..@chunks.size() { @chunks.mark(index) = @top_of(index) }
+  for index in 1..@store.chunk_count() {
+    @store.set_mark(index, @top_of(index), @store.has_queued_mark(index))
+  }
+
   @odometer = 0
   for edit queue in @queues.list { queue.lag = 0 }
 }

@@ -12,6 +12,8 @@ pub type Chunks<T: Owned> {
   entries: List<Entry<T>>,
   unused: Size = 0,
 }
+  claim @unused < @entries.size
+  claim every i in @unused + 1..@entries.size { @entries[i].chunk is not none }
 
 type Entry<T: Owned> { mark: Int = 0, chunk: Box<Chunk<T>>? = none }
 
@@ -28,11 +30,11 @@ pub fn Chunks.insert_behind(edit self, index: Size, take chunk: Box<Chunk<T>>) {
   @entries.insert(@unused + index + 1, Entry { chunk })
 }
 
-pub fn Chunks.remove(edit self, index: Size) -> Box<Chunk<T>> {
-  if index > 0 {
-    return @entries.remove(@unused + index).chunk else panic("it's unused")
-  }
+pub fn Chunks.remove_behind(edit self, index: Size) -> Box<Chunk<T>> {
+  @entries.remove(@unused + index + 1).chunk else panic("it's unused")
+}
 
+pub fn Chunks.remove_first(edit self) {
   @unused += 1
   next = @entries[@unused].chunk.take() else panic("it's unused")
   if @unused > @size() / 4 {
@@ -40,7 +42,7 @@ pub fn Chunks.remove(edit self, index: Size) -> Box<Chunk<T>> {
     @unused = 0
   }
 
-  replace(edit @first, next)
+  @first = next
 }
 
 // Returns an index whose mark is above a number, or is the first, and where the next mark isn't.

@@ -26,7 +26,7 @@ fn Row.forget_if_short(edit self, number: Size) {
 // Makes a queue's marks relative to another lag, or to none.
 fn Row.rebase_marks(edit self, queue: Queue, lag: Distance?) {
   for index in index_of(queue.start) + 1..index_of(queue.end) + 1 {
-    @set_mark(index, @chunks.mark(index) + (@odometer - queue.lag), lag)
+    @set_mark(index, @store.mark(index) + (@odometer - queue.lag), lag)
   }
 }
 

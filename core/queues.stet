@@ -22,7 +22,8 @@ pub data Queue {
 // behind one of its items.
 pub inline fn Queue.mark_count(self) -> Size { index_of(@end) - index_of(@start) }
 
-// The list begins with the nearest to the exit. No queue is empty, and no two share an item.
+// The list begins with the nearest to the exit. No queue is empty, and no two share an item. They
+// may still have the places of items that have left.
 pub data Queues { list: List<Queue> = [] }
 
 // Counts the queues that are wholly ahead of a place.
@@ -34,6 +35,10 @@ pub inline fn Queues.starts_at(self, number: Size, place: Place) -> Bool {
   number < @list.size and @list[number].start == place
 }
 
+pub inline fn Queues.has_at(self, number: Size, place: Place) -> Bool {
+  number < @list.size and @list[number].start <= place < @list[number].end
+}
+
 // Returns the lag of the queue that has the item just ahead of a chunk, if one has.
 pub fn Queues.lag_ahead_of(self, index: Size) -> Distance? {
   queue = try @list.get(@count_ahead_of(place_of(index, 0) - 1))
@@ -43,6 +48,12 @@ pub fn Queues.lag_ahead_of(self, index: Size) -> Distance? {
 // Leaves out a queue's first item, given the place of the one behind it.
 pub inline fn Queues.drop_head(edit self, number: Size, next: Place) {
   if @list[number].end == next { @list.remove(number) } else { @list[number].start = next }
+}
+
+// Leaves out the items that have left, given the place of the first that hasn't.
+pub fn Queues.drop_departed(edit self, first: Place) {
+  @list.remove_range(0, @count_ahead_of(first))
+  if @has_at(0, first) { @list[0].start = first }
 }
 
 pub inline fn Queues.follow(edit self, move: Move) {

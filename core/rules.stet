@@ -4,56 +4,47 @@ part of row
 
 // Returns an item by its index, where item 0 is the nearest to the exit.
 pub fn Row.item(self, index: Int) -> Item<T> {
-  var place = @first, end = @length - @lead
+  var place = @store.first, end = @store.length - @store.lead
   for _ in 0..index {
-    end -= @length_at(place)
-    place = @next(place)
-    end -= @gap_at(place)
+    end -= @store.length_at(place)
+    place = @store.next(place)
+    end -= @store.gap_at(place)
   }
 
-  Item { start: end - @length_at(place), end, value: @value(place) }
+  Item { start: end - @store.length_at(place), end, value: @value(place) }
 }
 
 // Whether the lengths and gaps add up, and all that the marks, gates and queues remember is true.
 pub fn Row.is_consistent(self) -> Bool {
-  if not @has_sound_chunks() or not @has_sound_gates() or not @has_sound_queues() { return false }
-  if @size == 0 {
-    return @first == 0 and @lead == 0 and @room == @length and @is_described(0, 0)
+  if not @store.is_consistent() or not @has_sound_gates() or not @has_sound_queues() {
+    return false
   }
 
-  var place = @first, rear = @length
-  while place != @entrance() {
-    if @gap_at(place) > rear - @length_at(place) { return false }
-    front = rear - @gap_at(place)
-    rear = front - @length_at(place)
-    next = @next(place)
+  if @store.size == 0 {
+    return @store.first == 0
+      and @store.lead == 0
+      and @store.room == @store.length
+      and @is_described(0, 0)
+  }
+
+  var place = @store.first, rear = @store.length
+  while place != @store.entrance() {
+    if @store.gap_at(place) > rear - @store.length_at(place) { return false }
+    front = rear - @store.gap_at(place)
+    rear = front - @store.length_at(place)
+    next = @store.next(place)
     if not @is_described(place, front) { return false }
     if index_of(next) > index_of(place) and not @is_marked(index_of(next), rear) { return false }
     place = next
   }
 
-  @chunk(0).gap(@first) == 0 and rear == @room and @is_described(place, 0)
+  rear == @store.room and @is_described(place, 0)
 }
 
 pub fn Row.queue_count(self) -> Size { @queues.list.size }
 
-fn Row.has_sound_chunks(self) -> Bool {
-  var count = 0
-  for index in 0..@chunks.size() {
-    chunk = @chunk(index)
-    first = @first_slot_of(index)
-    if not chunk.is_consistent(first) or (chunk.end == first and @chunks.size() > 1) {
-      return false
-    }
-
-    count += chunk.end - first
-  }
-
-  count == @size
-}
-
 fn Row.has_sound_gates(self) -> Bool {
-  var ceiling = @length
+  var ceiling = @store.length
   for gate in @gates.list {
     if gate.position > ceiling or not @is_place(gate.head) { return false }
     ceiling = gate.position - 1
@@ -64,7 +55,7 @@ fn Row.has_sound_gates(self) -> Bool {
 
 // Whether the queues are in order, and each is within a section.
 fn Row.has_sound_queues(self) -> Bool {
-  var floor = @first
+  var floor = 0
   for queue in @queues.list {
     if not floor <= queue.start < queue.end or queue.lag > @odometer { return false }
     if not @is_place(queue.start) or not @is_place(queue.end) { return false }
@@ -76,8 +67,8 @@ fn Row.has_sound_queues(self) -> Bool {
 }
 
 fn Row.is_place(self, place: Place) -> Bool {
-  place == @entrance()
-    or (index_of(place) < @chunks.size() and slot_of(place) < @chunk(index_of(place)).end)
+  place == @store.entrance()
+    or (index_of(place) < @store.chunk_count() and slot_of(place) < @store.end_of(index_of(place)))
 }
 
 // Whether the gates and queues are right about the item at a place, or the entrance, whose front is
@@ -88,12 +79,13 @@ fn Row.is_described(self, place: Place, front: Distance) -> Bool {
     if gate.head == place < @end_of_section(index + 1) and gate.head_front != front { return false }
   }
 
-  @gap_at(place) == 0 or not @queues.list.any(queue => queue.start < place < queue.end)
+  is_queued = @queues.list.any(queue => max(queue.start, @store.first) < place < queue.end)
+  not (is_queued and @store.gap_at(place) > 0)
 }
 
 // Whether a chunk's mark is right, if this is its top.
 fn Row.is_marked(self, index: Size, top: Distance) -> Bool {
   lag = @queues.list.first_where(queue => queue.start < place_of(index, 0) <= queue.end)?.lag
-  @chunk(index).has_queued_mark == (lag is not none)
-    and @chunks.mark(index) == top - (@odometer - (lag else 0))
+  @store.has_queued_mark(index) == (lag is not none)
+    and @store.mark(index) == top - (@odometer - (lag else 0))
 }
