@@ -15,7 +15,7 @@ pub type Length = Int where it >= 1
 
 pub type Chunk<T: Owned> {
   // Replaces `narrow`, with the same layout, from when a number doesn't fit in a byte.
-  wide: Box<[Int; 2 * capacity]>? = none,
+  wide: Box<[Distance; 2 * capacity]>? = none,
 
   // The slot after the last item's.
   pub readonly end: u8 = 0,
@@ -27,15 +27,42 @@ pub type Chunk<T: Owned> {
   narrow: [u8; 2 * capacity] = [0; 2 * capacity],
   values: [T?; capacity],
 }
+  claim @end <= capacity
 
 // A slot, and how far its item's front is behind the start of the chunk's first gap.
 pub data Found { slot: Size, depth: Distance }
 
-pub fn Chunk.empty() -> Box<Chunk<T>> { Box.of(Chunk<T> { values: [none; capacity] }) }
+pub fn Chunk.empty() -> Box<Chunk<T>> {
+  claim result.end == 0
 
-pub inline fn Chunk.gap(self, slot: Size) -> Distance { @number(2 * slot) }
-pub inline fn Chunk.length(self, slot: Size) -> Length { @number(2 * slot + 1) }
-pub inline fn Chunk.set_gap(edit self, slot: Size, gap: Distance) { @set_number(2 * slot, gap) }
+  Box.of(Chunk<T> { values: [none; capacity] })
+}
+
+pub inline fn Chunk.gap(self, slot: Size) -> Distance {
+  proved require slot < capacity
+  claim result == @gap_in(slot)
+
+  @number(2 * slot)
+}
+
+pub inline fn Chunk.length(self, slot: Size) -> Length {
+  proved require slot < capacity and @length_in(slot) > 0
+  claim result == @length_in(slot)
+
+  @number(2 * slot + 1)
+}
+
+pub inline fn Chunk.set_gap(edit self, slot: Size, gap: Distance) {
+  proved require slot < capacity
+  claim @end == old @end and @has_queued_mark == old @has_queued_mark
+  claim every s in 0..capacity {
+    @gap_in(s) == (if s == slot { gap } else { (old self).gap_in(s) })
+      and @length_in(s) == (old self).length_in(s)
+      and identical(@value_in(s), (old self).value_in(s))
+  }
+
+  @set_number(2 * slot, gap)
+}
 
 pub inline fn Chunk.value(self, slot: Size) -> edit T {
   @values[slot] else panic("the slot is vacant")
@@ -46,11 +73,16 @@ pub inline fn Chunk.prefetch(self, slot: Size) {
   @values.prefetch(slot)
 }
 
-inline fn Chunk.number(self, index: Int) -> Int {
+inline fn Chunk.number(self, index: Int) -> Distance {
   if @wide is some(wide) { wide[index] } else { @narrow[index] }
 }
 
 inline fn Chunk.set_number(edit self, index: Int, number: Distance) {
+  proved require 0 <= index < 2 * capacity
+  claim every i in 0..2 * capacity {
+    @number_at(i) == if i == index { number } else { (old self).number_at(i) }
+  }
+
   if @wide is none and u8.of(number) is some(byte) {
     @narrow[index] = byte
   } else {
@@ -60,8 +92,13 @@ inline fn Chunk.set_number(edit self, index: Int, number: Distance) {
 
 fn Chunk.set_wide_number(edit self, index: Int, number: Distance) {
   if @wide is none {
-    var wide = Box.of([0; 2 * capacity])
-    for at in 0..2 * capacity { wide[at] = @narrow[at] }
+    var wide: Box<[Distance; 2 * capacity]> = Box.of([0; 2 * capacity])
+    for at in 0..2 * capacity {
+      invariant every i in 0..at { wide[i] == @narrow[i] }
+
+      wide[at] = @narrow[at]
+    }
+
     @wide = wide
   }
 
@@ -70,6 +107,10 @@ fn Chunk.set_wide_number(edit self, index: Int, number: Distance) {
 
 // Moves the items from one slot on, so that they begin at another, which has to be vacant.
 pub fn Chunk.shift(edit self, from: Size, to: Size) {
+  proved require from <= @end and to + @end - from <= capacity and from != to
+  claim @end == old @end + to - from and @has_queued_mark == old @has_queued_mark
+  claim @keeps(old self, 0, min(from, to), 0) and @keeps(old self, to, @end, from - to)
+
   count = @end - from
   if edit @wide is some(wide) {
     wide.copy_items(2 * from, 2 * to, 2 * count)
@@ -78,9 +119,21 @@ pub fn Chunk.shift(edit self, from: Size, to: Size) {
   }
 
   if to < from {
-    for i in 0..count { @values[to + i] = @values[from + i].take() }
+    for i in 0..count {
+      invariant every s in 0..capacity {
+        (to + i <= s < from + i)
+          or identical(@values[s], old @values[if to <= s < to + i { s + from - to } else { s }])
+      }
+
+      @values[to + i] = @values[from + i].take()
+    }
   } else {
-    for i in reverse 0..count { @values[to + i] = @values[from + i].take() }
+    for i in reverse 0..count {
+      invariant every s in 0..from + i { identical(@values[s], old @values[s]) }
+      invariant every s in to + i..to + count { identical(@values[s], old @values[s + from - to]) }
+
+      @values[to + i] = @values[from + i].take()
+    }
   }
 
   @end = u8(to + count)
@@ -93,22 +146,42 @@ inline fn Chunk.fill(edit self, slot: Size, gap: Distance, length: Length, take 
 }
 
 pub inline fn Chunk.push(edit self, gap: Distance, length: Length, take value: T) {
+  proved require @end < capacity
+  claim @end == old @end + 1 and @has_queued_mark == old @has_queued_mark
+  claim @keeps(old self, 0, old @end, 0) and @holds(old @end, gap, length, value)
+
   @fill(@end, gap, length, value)
   @end += 1
 }
 
 pub fn Chunk.insert(edit self, slot: Size, gap: Distance, length: Length, take value: T) {
+  proved require slot <= @end < capacity
+  claim @end == old @end + 1 and @has_queued_mark == old @has_queued_mark
+  claim @keeps(old self, 0, slot, 0) and @keeps(old self, slot + 1, @end, -1)
+  claim @holds(slot, gap, length, value)
+
   @shift(slot, slot + 1)
   @fill(slot, gap, length, value)
 }
 
 // Takes an item out without moving the others. Its slot is left with a length of 0.
 pub inline fn Chunk.vacate(edit self, slot: Size) -> T {
+  proved require @value_in(slot) is not none
+  claim @end == old @end and @has_queued_mark == old @has_queued_mark
+  claim @keeps(old self, 0, slot, 0) and @keeps(old self, slot + 1, @end, 0)
+  claim @gap_in(slot) == (old self).gap_in(slot) and @length_in(slot) == 0
+  claim identical((old self).value_in(slot), some(result))
+
   @set_number(2 * slot + 1, 0)
   @values[slot].take() else panic("the slot is vacant")
 }
 
 pub fn Chunk.remove(edit self, slot: Size) -> T {
+  proved require slot < @end and @value_in(slot) is not none
+  claim @end == old @end - 1 and @has_queued_mark == old @has_queued_mark
+  claim @keeps(old self, 0, slot, 0) and @keeps(old self, slot, @end, 1)
+  claim identical((old self).value_in(slot), some(result))
+
   value = @vacate(slot)
   @shift(slot + 1, slot)
   value
@@ -116,7 +189,23 @@ pub fn Chunk.remove(edit self, slot: Size) -> T {
 
 // Moves another chunk's items, from a slot on, to the end of this one.
 pub fn Chunk.take_from(edit self, edit other: Chunk<T>, first_slot: Size) {
+  proved require first_slot <= other.end and @end + other.end - first_slot <= capacity
+  proved require every s in first_slot..other.end {
+    other.length_in(s) > 0 and other.value_in(s) is not none
+  }
+
+  claim @end == old @end + old other.end - first_slot and other.end == first_slot
+  claim @has_queued_mark == old @has_queued_mark
+  claim other.has_queued_mark == old other.has_queued_mark
+  claim @keeps(old self, 0, old @end, 0) and other.keeps(old other, 0, first_slot, 0)
+  claim @keeps(old other, old @end, @end, first_slot - old @end)
+
   for slot in first_slot..other.end {
+    invariant @end == old @end + slot - first_slot
+    invariant @keeps(old self, 0, old @end, 0) and other.keeps(old other, 0, first_slot, 0)
+    invariant @keeps(old other, old @end, @end, first_slot - old @end)
+    invariant other.keeps(old other, slot, other.end, 0)
+
     @push(other.gap(slot), other.length(slot), other.vacate(slot))
   }
 
@@ -125,33 +214,49 @@ pub fn Chunk.take_from(edit self, edit other: Chunk<T>, first_slot: Size) {
 
 // Returns the space that the items before a slot take, with their gaps.
 pub fn Chunk.span(self, end: Size) -> Distance {
+  proved require end <= capacity and @depth_of(end) <= Int.max_value()
+  claim result == @depth_of(end)
+
   var total = 0
-  for index in 0..2 * end { total += @number(index) }
+  for slot in 0..end {
+    invariant total == @depth_of(slot)
+
+    proof depth_grows(self, slot + 1, end)
+    total += @gap(slot) + @number(2 * slot + 1)
+  }
+
   total
 }
 
-// Finds the first item whose rear is at least this far behind the start of the first gap. There
-// has to be one.
+// Finds the first item whose rear is at least this far behind the start of the first gap.
 pub inline fn Chunk.find(self, depth: Length) -> Found {
-  if @wide is none { @find_narrow(depth) } else { @find_wide(depth) }
+  proved require depth <= @depth_of(@end) <= Int.max_value()
+  claim @is_found(result, depth) and result.slot < @end
+
+  found = if @wide is none { @find_narrow(depth) } else { @find_wide(depth) }
+  proof if found.slot >= @end { depth_grows(self, @end, found.slot) }
+  found
 }
 
 // Reads four items at a time, each in 16 bits of a word. Their sum is far below 1 << 15.
 inline fn Chunk.find_narrow(self, depth: Length) -> Found {
+  proved require @wide is none and depth <= @depth_of(@end)
+  claim @is_found(result, depth)
+
   var slot = 0, passed = 0
   loop {
-    word = @narrow.load_le64(2 * slot)
-    (gaps, lengths) = (word & low_bytes, (word >> 8) & low_bytes)
+    invariant 0 <= slot <= capacity and slot % 4 == 0 and passed == @depth_of(slot) < depth
+    invariant passed <= 510 * slot
+    decreases capacity - slot
 
-    // Multiplying gives running totals, and what it carries out of the word isn't wanted.
-    rears = (gaps + lengths) *% ones
-    total = Int(rears >> 48)
+    proof if slot >= @end { depth_grows(self, @end, slot) }
+    word = @narrow.load_le64(2 * slot)
+    proof word_has_items(self, slot)
+    total = Int(rears_in(word) >> 48)
     if passed + total >= depth {
-      // An item's high bit survives the subtraction if its rear is deep enough.
-      deep_enough = ((rears | high_bits) - u64(depth - passed) * ones) & high_bits
-      count = deep_enough.trailing_zeros() / 16
-      front = Int(((rears - lengths) >> (16 * count)) & 0xffff)
-      return Found { slot: slot + count, depth: passed + front }
+      found = find_in_word(word, depth - passed)
+      prove @is_in_word(word, slot, found.slot) and @is_in_word(word, slot, found.slot + 1)
+      return Found { slot: slot + found.slot, depth: passed + found.depth }
     }
 
     passed += total
@@ -159,9 +264,67 @@ inline fn Chunk.find_narrow(self, depth: Length) -> Found {
   }
 }
 
+// Multiplying gives running totals, and what it carries out of the word isn't wanted.
+inline fn rears_in(word: u64) -> u64 {
+  claim result & high_bits == 0 and result >> 48 == depth_in(word, 4)
+  claim every k in 0..4 { quarter(result, k) == depth_in(word, k + 1) }
+  claim result >= lengths_in(word)
+  claim every k in 0..4 {
+    quarter(result - lengths_in(word), k) == depth_in(word, k) + byte_of(word, 2 * k)
+  }
+
+  ((word & low_bytes) + lengths_in(word)) *% ones
+}
+
+inline fn lengths_in(word: u64) -> u64 { (word >> 8) & low_bytes }
+
+inline fn find_in_word(word: u64, depth: Length) -> Found {
+  proved require depth <= depth_in(word, 4)
+  claim result.slot < 4 and depth_in(word, result.slot) < depth <= depth_in(word, result.slot + 1)
+  claim result.depth == depth_in(word, result.slot) + byte_of(word, 2 * result.slot)
+
+  rears = rears_in(word)
+  slot = count_below(rears, depth)
+  Found { slot, depth: Int(((rears - lengths_in(word)) >> (16 * slot)) & 0xffff) }
+}
+
+// Counts the quarters of a word that come before the first which is at least `depth`.
+inline fn count_below(rears: u64, depth: Length) -> Size {
+  proved require rears & high_bits == 0 and depth <= quarter(rears, 3)
+  claim result < 4 and depth <= quarter(rears, result)
+  claim result == 0 or quarter(rears, result - 1) < depth
+
+  // A quarter's high bit survives the subtraction if it's large enough.
+  deep_enough = ((rears | high_bits) - u64(depth) * ones) & high_bits
+  prove every k in 0..4 {
+    has_bit(deep_enough, 16 * k + 15) == (depth <= quarter(rears, k))
+  } by bits
+
+  prove deep_enough & ~high_bits == 0 and deep_enough != 0
+  prove deep_enough.trailing_zeros()
+    == (if has_bit(deep_enough, 15) {
+      15
+    } else if has_bit(deep_enough, 31) {
+      31
+    } else if has_bit(deep_enough, 47) {
+      47
+    } else {
+      63
+    }) by bits
+
+  deep_enough.trailing_zeros() / 16
+}
+
 fn Chunk.find_wide(self, depth: Length) -> Found {
+  proved require depth <= @depth_of(@end) <= Int.max_value()
+  claim @is_found(result, depth)
+
   var slot = 0, passed = 0
   loop {
+    invariant 0 <= slot < @end and passed == @depth_of(slot) < depth
+    decreases capacity - slot
+
+    proof depth_grows(self, slot + 1, @end)
     front = passed + @gap(slot)
     passed = front + @number(2 * slot + 1)
     if passed >= depth { return Found { slot, depth: front } }
@@ -180,4 +343,102 @@ pub fn Chunk.is_consistent(self, first: Size) -> Bool {
   }
 
   true
+}
+
+// The terms that a chunk's claims are written in.
+
+spec fn Chunk.number_at(self, index: Int) -> Int {
+  if not 0 <= index < 2 * capacity { return 0 }
+  if @wide is some(wide) { wide[index] } else { @narrow[index] }
+}
+
+pub spec fn Chunk.gap_in(self, slot: Int) -> Int {
+  opaque
+
+  claim result >= 0
+
+  @number_at(2 * slot)
+}
+
+pub spec fn Chunk.length_in(self, slot: Int) -> Int {
+  opaque
+
+  claim result >= 0
+
+  @number_at(2 * slot + 1)
+}
+
+pub spec fn Chunk.value_in(self, slot: Int) -> T? {
+  if 0 <= slot < capacity { @values[slot] } else { none }
+}
+
+pub spec fn Chunk.holds(self, slot: Int, gap: Int, length: Int, value: T) -> Bool {
+  @gap_in(slot) == gap and @length_in(slot) == length and identical(@value_in(slot), some(value))
+}
+
+// Whether the slots first..end hold what another chunk's do, where they're `offset` higher.
+pub spec fn Chunk.keeps(self, other: Chunk<T>, first: Int, end: Int, offset: Int) -> Bool {
+  every s in first..end {
+    @gap_in(s) == other.gap_in(s + offset)
+      and @length_in(s) == other.length_in(s + offset)
+      and identical(@value_in(s), other.value_in(s + offset))
+  }
+}
+
+// The space that the items before a slot take, with their gaps.
+pub spec fn Chunk.depth_of(self, slot: Int) -> Int {
+  claim result >= 0
+
+  if slot <= 0 {
+    0
+  } else {
+    @depth_of(slot - 1) + @gap_in(slot - 1) + @length_in(slot - 1)
+  }
+}
+
+pub spec fn Chunk.is_found(self, found: Found, depth: Int) -> Bool {
+  @depth_of(found.slot) < depth <= @depth_of(found.slot + 1)
+    and found.depth == @depth_of(found.slot) + @gap_in(found.slot)
+}
+
+spec fn quarter(word: u64, k: Int) -> Int {
+  require 0 <= k < 4
+
+  Int((word >> (16 * k)) & 0xffff)
+}
+
+// The space that the first few of a word's four items take.
+spec fn depth_in(word: u64, count: Int) -> Int {
+  (if count > 0 { space_in(word, 0) } else { 0 })
+    + (if count > 1 { space_in(word, 2) } else { 0 })
+    + (if count > 2 { space_in(word, 4) } else { 0 })
+    + if count > 3 { space_in(word, 6) } else { 0 }
+}
+
+spec fn space_in(word: u64, at: Int) -> Int {
+  require 0 <= at < 7
+
+  Int(byte_of(word, at)) + byte_of(word, at + 1)
+}
+
+spec fn Chunk.is_in_word(self, word: u64, slot: Int, count: Int) -> Bool {
+  0 <= count <= 4
+    and @depth_of(slot + count) == @depth_of(slot) + depth_in(word, count)
+    and (count == 4 or @gap_in(slot + count) == byte_of(word, 2 * count))
+}
+
+proof fn word_has_items<T: Owned>(chunk: Chunk<T>, slot: Int) {
+  require chunk.wide is none, 0 <= slot <= capacity - 4
+
+  spec word = chunk.narrow.load_le64(2 * slot)
+  claim chunk.is_in_word(word, slot, 0) and chunk.is_in_word(word, slot, 1)
+  claim chunk.is_in_word(word, slot, 2) and chunk.is_in_word(word, slot, 3)
+  claim chunk.is_in_word(word, slot, 4)
+
+  loaded_word_has_bytes(chunk.narrow, 2 * slot)
+}
+
+proof fn depth_grows<T: Owned>(chunk: Chunk<T>, slot: Int, later: Int) {
+  require slot <= later
+  claim chunk.depth_of(slot) <= chunk.depth_of(later)
 }

@@ -17,7 +17,12 @@ pub type Chunks<T: Owned> {
 
 type Entry<T: Owned> { mark: Int = 0, chunk: Box<Chunk<T>>? = none }
 
-pub fn Chunks.new() -> Chunks<T> { Chunks { first: Chunk<T>.empty(), entries: [Entry<T> {}] } }
+pub fn Chunks.new() -> Chunks<T> {
+  claim result.size() == 1 and result.chunk(0).end == 0
+
+  Chunks { first: Chunk<T>.empty(), entries: [Entry<T> {}] }
+}
+
 pub inline fn Chunks.size(self) -> Size { @entries.size - @unused }
 pub inline fn Chunks.mark(self, index: Size) -> edit Int { @entries[@unused + index].mark }
 
@@ -27,22 +32,31 @@ pub inline fn Chunks.at(self, index: Size) -> edit Box<Chunk<T>> {
 
 // Adds a chunk behind another. The caller has to set its mark.
 pub fn Chunks.insert_behind(edit self, index: Size, take chunk: Box<Chunk<T>>) {
+  proved require index < @size()
+  claim @size() == (old self).size() + 1 and identical(@chunk(index + 1), chunk.value)
+  claim @keeps(old self, 0, index + 1, 0) and @keeps(old self, index + 2, @size(), -1)
+
   @entries.insert(@unused + index + 1, Entry { chunk })
 }
 
 pub fn Chunks.remove_behind(edit self, index: Size) -> Box<Chunk<T>> {
+  proved require index + 1 < @size()
+  claim @size() == (old self).size() - 1 and identical(result.value, (old self).chunk(index + 1))
+  claim @keeps(old self, 0, index + 1, 0) and @keeps(old self, index + 1, @size(), 1)
+
   @entries.remove(@unused + index + 1).chunk else panic("it's unused")
 }
 
 pub fn Chunks.remove_first(edit self) {
+  proved require @size() > 1
+  claim @size() == (old self).size() - 1 and @keeps(old self, 0, @size(), 1)
+
   @unused += 1
-  next = @entries[@unused].chunk.take() else panic("it's unused")
-  if @unused > @size() / 4 {
+  @first = @entries[@unused].chunk.take() else panic("it's unused")
+  if @unused > (@entries.size - @unused) / 4 {
     @entries.remove_range(0, @unused)
     @unused = 0
   }
-
-  @first = next
 }
 
 // Returns an index whose mark is above a number, or is the first, and where the next mark isn't.
@@ -50,6 +64,8 @@ pub fn Chunks.remove_first(edit self) {
 // It walks in long strides and then in shorter ones. Callers tend to ask about the same positions
 // on every tick, so these branches are predicted, where a binary search would wait for each load.
 pub inline fn Chunks.last_above(self, number: Int) -> Size {
+  claim result < @size() and (result + 1 == @size() or @mark_of(result + 1) <= number)
+
   entries = @entries[@unused..]
   var index = 0
   if entries.size > 1024 { index = 64 * last_group_above(entries, number) }
@@ -61,6 +77,8 @@ pub inline fn Chunks.last_above(self, number: Int) -> Size {
 
 // Does the same by a binary search, among every 64th mark.
 fn last_group_above<T: Owned>(entries: [Entry<T>], number: Int) -> Size {
+  claim result == 0 or 64 * result < entries.size
+
   var group = 0, count = entries.size / 64
   while count > 1 {
     half = count / 2
@@ -69,4 +87,26 @@ fn last_group_above<T: Owned>(entries: [Entry<T>], number: Int) -> Size {
   }
 
   group
+}
+
+// The terms that the claims are written in.
+
+pub spec fn Chunks.chunk(self, index: Int) -> Chunk<T> {
+  if 0 < index < @size() and @entries[@unused + index].chunk is some(chunk) {
+    chunk.value
+  } else {
+    @first.value
+  }
+}
+
+pub spec fn Chunks.mark_of(self, index: Int) -> Int {
+  if 0 <= index < @size() { @entries[@unused + index].mark } else { 0 }
+}
+
+// Whether the chunks first..end and their marks are as they were before, when their indexes were
+// `offset` higher.
+pub spec fn Chunks.keeps(self, before: Chunks<T>, first: Int, end: Int, offset: Int) -> Bool {
+  every c in first..end {
+    identical(@chunk(c), before.chunk(c + offset)) and @mark_of(c) == before.mark_of(c + offset)
+  }
 }
