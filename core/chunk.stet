@@ -140,6 +140,8 @@ pub fn Chunk.shift(edit self, from: Size, to: Size) {
 }
 
 inline fn Chunk.fill(edit self, slot: Size, gap: Distance, length: Length, take value: T) {
+  proved require slot < capacity
+
   @set_number(2 * slot, gap)
   @set_number(2 * slot + 1, length)
   @values[slot] = value

@@ -7,7 +7,7 @@ import ./chunk { capacity }
 pub type Place = Size
 
 // The next power of two above `capacity`, since a slot can be that when it stands for the entrance.
-const stride = 1 << u64(capacity).bit_width()
+pub const stride = 1 << u64(capacity).bit_width()
 
 pub inline fn place_of(index: Size, slot: Size) -> Place { index * stride + slot }
 pub inline fn index_of(place: Place) -> Size { place / stride }
