@@ -15,7 +15,7 @@ pub type Distance = chunk.Distance
 pub type Length = chunk.Length
 
 pub type Lane<T: Owned> { row: Row<T> }
-  tested claim @row.is_consistent()
+  tested claim @row.is_valid()
 
 pub type Exit = open | closed
 

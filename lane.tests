@@ -1,4 +1,5 @@
 import random { Rng }
+import ./core/row { is_consistent, queue_count }
 
 // Builds a lane from a picture, whose entrance is on the left. A run of one letter is an item.
 fn lane_of(picture: Str) -> Lane<Char> {
@@ -243,7 +244,7 @@ test "a gate lets a queue go one item at a time, without visiting the rest" {
     left += tick_and_feed(edit lane)
   }
 
-  expect left == 19_990 and lane.row.is_consistent()
+  expect left == 19_990 and is_consistent(lane.row)
 }
 
 test "so do several gates in one queue, whether or not they're lifted together" {
@@ -260,7 +261,7 @@ test "so do several gates in one queue, whether or not they're lifted together" 
     left += tick_and_feed(edit lane)
   }
 
-  expect left == 4990 and lane.row.is_consistent()
+  expect left == 4990 and is_consistent(lane.row)
 }
 
 test "a queue isn't read again when items are picked out of it, or put in at its head" {
@@ -275,7 +276,7 @@ test "a queue isn't read again when items are picked out of it, or put in at its
     for _ in 0..5 { expect tick_and_feed(edit lane) == 0 }
   }
 
-  expect lane.size() == count and lane.row.is_consistent()
+  expect lane.size() == count and is_consistent(lane.row)
 }
 
 test "the items that a gate lets go aren't each remembered as a queue" {
@@ -283,7 +284,7 @@ test "the items that a gate lets go aren't each remembered as a queue" {
   for tick in 0..5000 {
     if tick % 10 == 9 { lane.remove_gate(2000) } else { lane.place_gate(2000) }
     _ = tick_and_feed(edit lane)
-    expect lane.row.queue_count() <= 1
+    expect queue_count(lane.row) <= 1
   }
 }
 
@@ -310,7 +311,7 @@ test "what a lane remembers is true after every call" (seed: u32) {
   var rng = random.new(seed), lane = busy_lane(seed)
   for id in 0..200 {
     disturb(edit lane, id, edit rng)
-    expect lane.row.is_consistent()
+    expect is_consistent(lane.row)
   }
 }
 
@@ -347,7 +348,7 @@ test "the odometer starts again before it overflows, and items are still found" 
   lane.place_gate(most / 2 - 400)
   for _ in 0..5 {
     _ = lane.advance(most / 3 + each(0, 1), :closed)
-    expect lane.row.is_consistent()
+    expect is_consistent(lane.row)
   }
 
   expect lane.get(most - 100) == 99 and lane.get(most / 2 - 500) == 300
@@ -366,7 +367,7 @@ test "items are found without visiting the others, whether they ride or stand in
     expect lane.remove(position) == Removed { start: position, end: position + 1, value: id }
   }
 
-  expect lane.row.is_consistent()
+  expect is_consistent(lane.row)
 }
 
 unique type Ticket { number: Int }

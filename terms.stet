@@ -3,11 +3,14 @@
 
 part of lane
 
-pub spec fn Lane.start_of(self, index: Int) -> Int { @row.item(index).start }
-pub spec fn Lane.end_of(self, index: Int) -> Int { @row.item(index).end }
+pub spec fn Lane.start_of(self, index: Int) -> Int { @row.store.line.rear(index) }
+pub spec fn Lane.end_of(self, index: Int) -> Int { @row.store.line.front(index) }
+pub spec fn Lane.is_gate(self, position: Int) -> Bool { @row.gates.is_gate(position) }
 
-pub spec fn Lane.is_gate(self, position: Int) -> Bool {
-  @row.gates.list.any(gate => gate.position == position)
+pub spec fn Lane.value_of(self, index: Int) -> T {
+  require 0 <= index < @size()
+
+  @row.store.value_of(index) else never
 }
 
 // Where the free space ahead of an item ends, which is at the item ahead or else at the exit.
@@ -16,7 +19,7 @@ pub spec fn Lane.limit_of(self, index: Int) -> Int {
 }
 
 pub spec fn Lane.holds(self, index: Int, start: Int, end: Int, value: T) -> Bool {
-  @start_of(index) == start and @end_of(index) == end and identical(@row.item(index).value, value)
+  @start_of(index) == start and @end_of(index) == end and identical(@value_of(index), value)
 }
 
 pub spec fn Lane.overlaps(self, index: Int, start: Int, end: Int) -> Bool {
@@ -49,7 +52,7 @@ pub spec fn Lane.lists_stretch(self, items: [Item<T>], first: Int, start: Int, e
 // higher.
 pub spec fn Lane.keeps(self, before: Lane<T>, first: Int, end: Int, offset: Int) -> Bool {
   every i in first..end {
-    before.holds(i + offset, @start_of(i), @end_of(i), @row.item(i).value)
+    before.holds(i + offset, @start_of(i), @end_of(i), @value_of(i))
   }
 }
 
@@ -103,7 +106,7 @@ pub spec fn Lane.has_carried(
   end = @end_of(index)
   moved = end - old_end
   0 <= moved <= distance
-    and before.holds(old_index, @start_of(index) - moved, old_end, @row.item(index).value)
+    and before.holds(old_index, @start_of(index) - moved, old_end, @value_of(index))
     and not before.has_gate_in(old_end, end)
     and (moved == distance or end == @limit_of(index) or before.is_gate(end))
 }

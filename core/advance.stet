@@ -78,9 +78,9 @@ fn Row.advance_behind_gates(edit self, moved_ahead: Distance, distance: Distance
     head = @gates.list[number - 1].head
     if head == gate_end { continue }
     gap = @store.gap_at(head) + moved
-    edit gate = @gates.list[number - 1]
+    gate = @gates.list[number - 1]
     moved = min(distance, min(gate.position - gate.head_front, gap))
-    gate.head_front += moved
+    @gates.set_head_front(number - 1, gate.head_front + moved)
     @store.set_gap(head, gap - moved)
     if moved < distance {
       moved = @close_up(head, gate_end, moved, distance, edit guess)
@@ -119,10 +119,10 @@ inline fn Row.close_up(
 inline fn Row.hold_back_head(edit self, head: Place, shortfall: Distance, guess: Size) -> Size {
   number = if @queues.has_at(guess, head) { guess } else { @queues.count_ahead_of(head) }
   if @queues.has_at(number, head) {
-    @queues.list[number].lag += shortfall
+    @hold_back_queue(number, shortfall)
   } else {
     end = @hold_back_item(head, shortfall, shortfall)
-    @queues.list.insert(number, Queue { start: head, end, lag: shortfall })
+    @queues.add(number, Queue { start: head, end, lag: shortfall })
   }
 
   number
@@ -132,12 +132,18 @@ inline fn Row.hold_back_head(edit self, head: Place, shortfall: Distance, guess:
 inline fn Row.hold_back_next(edit self, number: Size, shortfall: Distance) -> Size {
   queue = @queues.list[number]
   if @queues.starts_at(number + 1, queue.end) {
-    @queues.list[number + 1].lag += shortfall
+    @hold_back_queue(number + 1, shortfall)
     return @merge_when_due(number)
   }
 
-  @queues.list[number].end = @hold_back_item(queue.end, shortfall, queue.lag)
+  end = @hold_back_item(queue.end, shortfall, queue.lag)
+  @queues.replace(number, Queue { ..queue, end })
   number
+}
+
+inline fn Row.hold_back_queue(edit self, number: Size, shortfall: Distance) {
+  queue = @queues.list[number]
+  @queues.replace(number, Queue { ..queue, lag: queue.lag + shortfall })
 }
 
 // Corrects any mark behind an item that fell short, and is joining a queue that has this lag.
@@ -159,5 +165,5 @@ fn Row.reset_odometer(edit self) {
   }
 
   @odometer = 0
-  for edit queue in @queues.list { queue.lag = 0 }
+  @queues.clear_lags()
 }

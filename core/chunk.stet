@@ -334,19 +334,6 @@ fn Chunk.find_wide(self, depth: Length) -> Found {
   }
 }
 
-// Whether the items are in the slots from this one to `end`, and those before it take no space.
-pub fn Chunk.is_consistent(self, first: Size) -> Bool {
-  if not first <= @end <= capacity { return false }
-  for slot, value in @values {
-    if (value is not none) != (first <= slot < @end) { return false }
-    (gap, length) = (@number(2 * slot), @number(2 * slot + 1))
-    if slot < first and (gap, length) != (0, 0) { return false }
-    if first <= slot < @end and (gap < 0 or length < 1) { return false }
-  }
-
-  true
-}
-
 // The terms that a chunk's claims are written in.
 
 spec fn Chunk.number_at(self, index: Int) -> Int {

@@ -42,6 +42,16 @@ spec fn value_in<T: Owned>(chunks: Chunks<T>, layout: Layout, rank: Int) -> T? {
 
 pub spec fn Store.value_of(self, rank: Int) -> T? { value_in(@chunks, @layout, rank) }
 
+pub proof fn items_have_values<T: Owned>(store: Store<T>, rank: Int) {
+  about store.value_of(rank)
+  claim if 0 <= rank < store.size { store.value_of(rank) is not none }
+
+  if 0 <= rank < store.size {
+    index = store.layout.index_for(rank)
+    slot_has_item(store, index, rank - store.layout.base(index))
+  }
+}
+
 pub spec fn Store.holds(self, rank: Int, start: Int, end: Int, value: T) -> Bool {
   @line.rear(rank) == start and @line.front(rank) == end and identical(@value_of(rank), some(value))
 }

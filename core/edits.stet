@@ -102,12 +102,7 @@ fn Row.take_behind(edit self, gap: Gap) -> T {
   index = index_of(place)
   behind = @store.next(place)
   next_front = gap.start - @store.length_at(place) - @store.gap_at(behind)
-
-  // A queue that loses its head is still a queue.
-  @part_queue(place)
-  number = @queues.count_ahead_of(place)
-  if @queues.starts_at(number, place) { @queues.drop_head(number, behind) }
-
+  @unqueue(place, behind)
   value = @store.remove(place)
   next = if index_of(behind) == index { place } else { behind }
   @gates.note_removed(place, gap.start, next, next_front)
@@ -138,7 +133,7 @@ pub fn Row.place_gate(edit self, position: Distance) {
   }
 
   @part_queue(head)
-  @gates.list.insert(@gates.count_ahead_of(position), Gate { position, head, head_front })
+  @gates.add(Gate { position, head, head_front })
 }
 
 pub fn Row.remove_gate(edit self, position: Int) -> Bool {

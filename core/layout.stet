@@ -1,7 +1,7 @@
 // Which item is at each place. The code never stores this, but the proofs are written in it.
 
 import ./chunk { capacity }
-import ./places { stride }
+import ./places { Move, Place, index_of, place_of, slot_of, stride }
 
 // Has the rank of each chunk's slot 0, and then the number of items. The items that have left the
 // first chunk have ranks below 0.
@@ -196,4 +196,80 @@ pub spec fn Layout.joined(self, index: Int) -> Layout {
   claim result.has_joined(self, index)
 
   Layout { bases: range_list(0, @count()).map(c => @base(if c <= index { c } else { c + 1 })) }
+}
+
+// Whether a move takes every item that's still stored to the place that has its rank.
+pub spec fn Layout.keeps_ranks(self, before: Layout, move: Move) -> Bool {
+  move is not :inserted(_) and @size() == before.size() and every place: Int {
+    if before.has(place) and before.rank(place) >= @base(0) {
+      @is_at(move.new_place(place), before.rank(place))
+    }
+  }
+}
+
+pub proof fn shift_keeps_ranks(before: Layout, after: Layout, count: Size) {
+  require after.has_shifted(before), count == -before.base(0)
+  claim after.keeps_ranks(before, :shifted(count))
+  claim if before.is_packed() { after.is_packed() }
+}
+
+pub proof fn split_keeps_ranks(before: Layout, after: Layout, index: Size, slot: Size) {
+  require before.can_split(index, slot), after.has_split(before, index, slot)
+  claim after.keeps_ranks(before, :split(place_of(index, slot)))
+  claim if before.is_packed() {
+    after.is_packed_but(index + 1) and (slot == before.end_of(index) or after.is_packed())
+  }
+}
+
+pub proof fn join_keeps_ranks(before: Layout, after: Layout, index: Size, end: Size) {
+  require before.can_join(index), after.has_joined(before, index), end == before.end_of(index)
+  claim after.keeps_ranks(before, :joined(place_of(index, end)))
+  claim if before.is_packed_but(index) or before.is_packed_but(index + 1) { after.is_packed() }
+}
+
+// Whether the items from a place on have new places with ranks that are one higher.
+pub spec fn Layout.has_gained(self, before: Layout, at: Place) -> Bool {
+  rank = before.rank(at)
+  before.has(at) and @is_at(at, rank) and every place: Int {
+    if before.has(place) {
+      @is_at(
+        Move.inserted(at).new_place(place),
+        before.rank(place) + if place >= at { 1 } else { 0 },
+      )
+    }
+  }
+}
+
+pub proof fn insertion_raises_ranks(before: Layout, after: Layout, at: Place) {
+  require before.has(at), after.has_raised(before, index_of(at) + 1, 1)
+  claim after.has_gained(before, at)
+  claim if before.is_packed_but(index_of(at)) { after.is_packed() }
+}
+
+// Whether the items behind a place have new places with ranks that are one lower.
+pub spec fn Layout.has_lost(self, before: Layout, at: Place, next: Place) -> Bool {
+  before.has_item(at) and every place: Int {
+    if before.has(place) {
+      @is_at(
+        Move.removed(at, next).new_place(place),
+        before.rank(place) - if place > at { 1 } else { 0 },
+      )
+    }
+  }
+}
+
+pub proof fn removal_lowers_ranks(before: Layout, after: Layout, at: Place, behind: Place) {
+  require before.has_item(at), before.is_at(behind, before.rank(at) + 1), before.is_packed()
+  require after.has_raised(before, index_of(at) + 1, -1)
+  claim after.has_lost(before, at, if index_of(behind) == index_of(at) { at } else { behind })
+  claim after.is_packed_but(index_of(at))
+}
+
+pub proof fn departure_lowers_ranks(before: Layout, after: Layout) {
+  require after.has_raised(before, 0, -1)
+  claim every place: Int {
+    if before.has(place) { after.is_at(place, before.rank(place) - 1) }
+  }
+
+  claim if before.is_packed() { after.is_packed() }
 }

@@ -28,6 +28,9 @@ pub type Move =
 
 // Returns the new place of an item, or of the one behind it if it was removed.
 pub inline fn Move.follow(self, place: Place) -> Place {
+  proved require is_place(@new_place(place))
+  claim result == @new_place(place)
+
   index = index_of(place)
   match self {
     :shifted(count) => if index == 0 { place - count } else { place }
@@ -43,6 +46,9 @@ pub inline fn Move.follow(self, place: Place) -> Place {
 
 // Does the same for the end of a run of items. One that's put right behind the run isn't in it.
 pub inline fn Move.follow_end(self, end: Place) -> Place {
+  proved require is_place(@new_end(end))
+  claim result == @new_end(end)
+
   if self is :inserted(at) and end == at { end } else { @follow(end) }
 }
 
@@ -55,3 +61,34 @@ pub inline fn Move.first_index(self) -> Size {
 }
 
 pub inline fn Move.is_within_a_chunk(self) -> Bool { self is not :split(_) | :joined(_) }
+
+// The same in exact numbers, for the claims.
+
+pub spec fn is_place(number: Int) -> Bool { 0 <= number < stride << 48 }
+
+pub spec fn Move.new_place(self, place: Int) -> Int {
+  opaque
+
+  index = place / stride
+  match self {
+    :shifted(count) => if index == 0 { place - count } else { place }
+    :split(at) if place < at => place
+    :split(at) => place + stride - if index == at / stride { at % stride } else { 0 }
+    :joined(at) if index <= at / stride => place
+    :joined(at) => place - stride + if index == at / stride + 1 { at % stride } else { 0 }
+    :inserted(at) => if place >= at and index == at / stride { place + 1 } else { place }
+    :removed(at, next) if place == at => next
+    :removed(at, _) => if place > at and index == at / stride { place - 1 } else { place }
+  }
+}
+
+pub spec fn Move.new_end(self, end: Int) -> Int {
+  if self is :inserted(at) and end == at { end } else { @new_place(end) }
+}
+
+pub proof fn other_chunks_stay(move: Move, place: Place) {
+  claim if index_of(place) < move.first_index()
+      or (index_of(place) > move.first_index() and move.is_within_a_chunk()) {
+    move.new_place(place) == place
+  }
+}

@@ -8,24 +8,74 @@ const marks_worth_keeping = 2
 
 // Makes sure that no queue has both the item at a place and the one ahead of it.
 fn Row.part_queue(edit self, place: Place) {
+  proved require @is_valid() and @store.layout.has(place)
+  claim @is_valid() and @store.has_same_values(old @store)
+  claim every queue in @queues.list { not queue.start < place < queue.end }
+
   number = @queues.count_ahead_of(place)
   if number == @queues.list.size or @queues.list[number].start >= place { return }
   queue = @queues.list[number]
-  @queues.list[number].end = place
-  @queues.list.insert(number + 1, Queue { start: place, end: queue.end, lag: queue.lag })
+  @queues.replace(number, Queue { ..queue, end: place })
+  @queues.add(number + 1, Queue { start: place, end: queue.end, lag: queue.lag })
+  prove every c in 1..@store.layout.count() { @queues.lag_of(c) == (old @queues).lag_of(c) }
   @forget_if_short(number + 1)
   @forget_if_short(number)
 }
 
 fn Row.forget_if_short(edit self, number: Size) {
+  proved require @is_valid() and number < @queues.list.size
+  claim @is_valid() and @store.has_same_values(old @store)
+  claim @queues.list == old @queues.list or @queues.list == (old @queues.list).without(number)
+
   if @queues.list[number].mark_count() >= marks_worth_keeping { return }
   @rebase_marks(@queues.list[number], none)
-  @queues.list.remove(number)
+  @queues.remove(number)
+}
+
+// Leaves an item out of any queue, given the place behind it. The mark there may then be wrong. A
+// queue that loses its head is still a queue.
+inline fn Row.unqueue(edit self, place: Place, behind: Place) {
+  proved require @is_valid() and @store.layout.has_item(place)
+  proved require @store.layout.is_at(behind, @store.layout.rank(place) + 1)
+  proved require behind == place + 1 or behind == place_of(index_of(place) + 1, 0)
+  claim @is_tracked() and @store.has_same_values(old @store)
+  claim @has_marks_but(if index_of(behind) > index_of(place) { index_of(behind) } else { 0 })
+  claim every queue in @queues.list { not queue.start <= place < queue.end }
+
+  @part_queue(place)
+  number = @queues.count_ahead_of(place)
+  if not @queues.starts_at(number, place) { return }
+  queue = @queues.list[number]
+  if queue.end == behind {
+    @queues.remove(number)
+  } else {
+    @queues.replace(number, Queue { ..queue, start: behind })
+  }
 }
 
 // Makes a queue's marks relative to another lag, or to none.
 fn Row.rebase_marks(edit self, queue: Queue, lag: Distance?) {
+  proved require @store.layout.has(queue.end) and max(queue.lag, lag else 0) <= @odometer
+  proved require @has_tops_in_range(queue)
+  claim @store.has_same_values(old @store)
+  claim every c in 1..@store.layout.count() {
+    was = old @store.marks[c]
+    @store.marks[c]
+      == if queue.covers(c) { @mark_for(was.number + @odometer - queue.lag, lag) } else { was }
+  }
+
   for index in index_of(queue.start) + 1..index_of(queue.end) + 1 {
+    invariant @store.has_same_values(old @store)
+    invariant every c in 1..@store.layout.count() {
+      was = old @store.marks[c]
+      @store.marks[c]
+        == if queue.covers(c) and c < index {
+          @mark_for(was.number + @odometer - queue.lag, lag)
+        } else {
+          was
+        }
+    }
+
     @set_mark(index, @store.mark(index) + (@odometer - queue.lag), lag)
   }
 }
@@ -36,17 +86,47 @@ fn Row.rebase_marks(edit self, queue: Queue, lag: Distance?) {
 // Merging rewrites the marks of the shorter one, and a gate or a removal may soon part them again.
 // So it waits until keeping them apart has cost as much.
 fn Row.merge_when_due(edit self, number: Size) -> Size {
+  proved require number + 1 < @queues.list.size and @has_sound_queues()
+  proved require @can_merge(@queues.list[number], @queues.list[number + 1])
+  claim @has_sound_queues() and @store.has_same_values(old @store)
+  claim every c in 1..@store.layout.count() {
+    if (old self).is_flagged(c) { @has_mark(c, (old self).marked_top(c)) }
+  }
+
+  claim number <= result <= number + 1
+    and @queues.list.size == old @queues.list.size + result - number - 1
+  claim @queues.list[result].end == old @queues.list[number + 1].end
+  claim every k in result + 1..@queues.list.size {
+    @queues.list[k] == old @queues.list[k + number + 1 - result]
+  }
+
   ahead = @queues.list[number]
   behind = @queues.list[number + 1]
   if behind.waits < min(ahead.mark_count(), behind.mark_count()) {
-    @queues.list[number + 1].waits += 1
+    @queues.replace(number + 1, Queue { ..behind, waits: behind.waits + 1 })
     return number + 1
   }
 
   is_ahead_shorter = ahead.mark_count() < behind.mark_count()
   lag = if is_ahead_shorter { behind.lag } else { ahead.lag }
   @rebase_marks(if is_ahead_shorter { ahead } else { behind }, lag)
-  @queues.list.remove(number + 1)
-  @queues.list[number] = Queue { ..ahead, end: behind.end, lag }
+  @queues.remove(number + 1)
+  @queues.replace(number, Queue { ..ahead, end: behind.end, lag })
   number
+}
+
+spec fn Row.has_tops_in_range(self, queue: Queue) -> Bool {
+  every c in 1..@store.layout.count() {
+    if queue.covers(c) {
+      0 <= @store.marks[c].number + @odometer - queue.lag <= @store.length
+    }
+  }
+}
+
+spec fn Row.can_merge(self, ahead: Queue, behind: Queue) -> Bool {
+  ahead.end == behind.start
+    and @store.line.gap(@store.layout.rank(behind.start)) == 0
+    and @gates.spares(ahead.start, behind.end)
+    and @has_tops_in_range(ahead)
+    and @has_tops_in_range(behind)
 }

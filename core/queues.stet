@@ -3,7 +3,9 @@
 // still known when it rides on, and when another gate stops it.
 
 import ./chunk { Distance }
-import ./places { Move, Place, index_of, place_of }
+import ./layout { Layout }
+import ./line { Line }
+import ./places { Move, Place, index_of, is_place, other_chunks_stay, place_of, stride }
 
 pub data Queue {
   start: Place,
@@ -20,14 +22,23 @@ pub data Queue {
 
 // Counts the marks that are relative to the queue, which are those of the chunks that begin right
 // behind one of its items.
-pub inline fn Queue.mark_count(self) -> Size { index_of(@end) - index_of(@start) }
+pub inline fn Queue.mark_count(self) -> Int { index_of(@end) - index_of(@start) }
 
-// The list begins with the nearest to the exit. No queue is empty, and no two share an item. They
-// may still have the places of items that have left.
-pub data Queues { list: List<Queue> = [] }
+// The list begins with the nearest to the exit. A queue may still have the places of items that
+// have left.
+pub type Queues { pub readonly list: List<Queue> }
+  claim every queue in @list { queue.start < queue.end }
+  claim every k in 0..@list.size {
+    every j in 0..k { @list[j].end <= @list[k].start }
+  }
+
+pub fn Queues.new() -> Queues { Queues { list: [] } }
 
 // Counts the queues that are wholly ahead of a place.
 pub inline fn Queues.count_ahead_of(self, place: Place) -> Size {
+  claim result <= @list.size
+  claim every k in 0..@list.size { (k < result) == (@list[k].end <= place) }
+
   @list.partition_point(queue => queue.end <= place)
 }
 
@@ -41,27 +52,168 @@ pub inline fn Queues.has_at(self, number: Size, place: Place) -> Bool {
 
 // Returns the lag of the queue that has the item just ahead of a chunk, if one has.
 pub fn Queues.lag_ahead_of(self, index: Size) -> Distance? {
+  proved require 0 < index < 1 << 48
+  claim result == @lag_of(index)
+
   queue = try @list.get(@count_ahead_of(place_of(index, 0) - 1))
   if index_of(queue.start) < index { queue.lag } else { none }
 }
 
-// Leaves out a queue's first item, given the place of the one behind it.
-pub inline fn Queues.drop_head(edit self, number: Size, next: Place) {
-  if @list[number].end == next { @list.remove(number) } else { @list[number].start = next }
+pub inline fn Queues.add(edit self, number: Size, queue: Queue) {
+  proved require number <= @list.size and @has_room(queue, number, number)
+  claim @list.size == old @list.size + 1
+  claim every k, each in @list {
+    each
+      == if k == number {
+        queue
+      } else {
+        old @list[if k < number { k } else { k - 1 }]
+      }
+  }
+
+  claim every c: Int {
+    @lag_of(c) == if queue.covers(c) { some(queue.lag) } else { (old self).lag_of(c) }
+  }
+
+  @list.insert(number, queue)
+}
+
+pub inline fn Queues.replace(edit self, number: Size, queue: Queue) {
+  proved require number < @list.size and @has_room(queue, number, number + 1)
+  claim @list == (old @list).with_item_at(number, queue)
+  claim every c: Int {
+    @lag_of(c) == if queue.covers(c) { some(queue.lag) } else { (old self).lag_without(number, c) }
+  }
+
+  @list[number] = queue
+}
+
+pub inline fn Queues.remove(edit self, number: Size) {
+  proved require number < @list.size
+  claim @list == (old @list).without(number)
+  claim every c: Int { @lag_of(c) == (old self).lag_without(number, c) }
+
+  @list.remove(number)
 }
 
 // Leaves out the items that have left, given the place of the first that hasn't.
 pub fn Queues.drop_departed(edit self, first: Place) {
+  proved require first < stride
+  claim @list.size <= old @list.size
+  claim every k, queue in @list {
+    was = (old @list)[k + old @list.size - @list.size]
+    queue == Queue { ..was, start: max(was.start, first) }
+  }
+
+  claim every c: Int { @lag_of(c) == (old self).lag_of(c) }
+
   @list.remove_range(0, @count_ahead_of(first))
   if @has_at(0, first) { @list[0].start = first }
 }
 
+pub fn Queues.clear_lags(edit self) {
+  claim @list.size == old @list.size
+  claim every k, queue in @list { queue == Queue { ..old @list[k], lag: 0 } }
+  claim every c: Int {
+    @lag_of(c) == if (old self).lag_of(c) is none { none } else { some(0) }
+  }
+
+  for edit queue in @list { queue.lag = 0 }
+}
+
 pub inline fn Queues.follow(edit self, move: Move) {
+  proved require @can_follow(move)
+  claim @has_followed(old self, move)
+
   index = move.first_index()
-  for number in @list.partition_point(queue => index_of(queue.end) < index)..@list.size {
+  first = @list.partition_point(queue => index_of(queue.end) < index)
+  prove every queue in @list { queue.is_unmoved_by(move) } by {
+    other_chunks_stay(move, queue.start)
+    other_chunks_stay(move, queue.end)
+  }
+
+  for number in first..@list.size {
+    invariant @list.size == old @list.size
+    invariant every k, queue in @list {
+      if k < number { queue.has_followed(old @list[k], move) } else { queue == old @list[k] }
+    }
+
     edit queue = @list[number]
     if move.is_within_a_chunk() and index_of(queue.start) > index { break }
     queue.start = move.follow(queue.start)
     queue.end = move.follow_end(queue.end)
   }
+}
+
+// The terms that the claims are written in.
+
+// Whether a queue's items are there, and touch each other.
+pub spec fn Queue.describes(self, layout: Layout, line: Line) -> Bool {
+  layout.has(@start)
+    and layout.has(@end)
+    and every i in max(layout.rank(@start), 0) + 1..layout.rank(@end) { line.gap(i) == 0 }
+}
+
+// Whether a chunk's mark is relative to this queue.
+pub spec fn Queue.covers(self, index: Int) -> Bool { @start / stride < index <= @end / stride }
+
+pub spec fn Queues.lag_of(self, index: Int) -> Distance? {
+  opaque
+
+  claim every k in 0..@list.size {
+    if @list[k].covers(index) { result == @list[k].lag }
+  }
+
+  claim result is none or any k in 0..@list.size { @list[k].covers(index) }
+
+  @list.first_where(queue => queue.covers(index))?.lag
+}
+
+pub spec fn Queues.lag_without(self, number: Int, index: Int) -> Distance? {
+  require 0 <= number < @list.size
+
+  if @list[number].covers(index) { none } else { @lag_of(index) }
+}
+
+// Whether a queue could take the place of those in first..end.
+pub spec fn Queues.has_room(self, queue: Queue, first: Int, end: Int) -> Bool {
+  queue.start < queue.end and every k in 0..@list.size {
+    (k >= first or @list[k].end <= queue.start) and (k < end or queue.end <= @list[k].start)
+  }
+}
+
+// Whether the queues would still be in order after a move, and none would be empty.
+pub spec fn Queues.can_follow(self, move: Move) -> Bool {
+  every k, queue in @list {
+    0 <= move.new_place(queue.start) < move.new_end(queue.end)
+      and is_place(move.new_end(queue.end))
+      and every j in 0..k { move.new_end(@list[j].end) <= move.new_place(queue.start) }
+  }
+}
+
+pub spec fn Queue.has_followed(self, before: Queue, move: Move) -> Bool {
+  @start == move.new_place(before.start) and @end == move.new_end(before.end) and @lag == before.lag
+}
+
+pub spec fn Queues.has_followed(self, before: Queues, move: Move) -> Bool {
+  @list.size == before.list.size
+    and every k in 0..@list.size { @list[k].has_followed(before.list[k], move) }
+}
+
+spec fn Queue.is_unmoved_by(self, move: Move) -> Bool {
+  if index_of(@end) < move.first_index()
+      or (index_of(@start) > move.first_index() and move.is_within_a_chunk()) {
+    @has_followed(self, move)
+  }
+}
+
+// Marks that have the same queues ahead of them are relative to the same lag.
+pub proof fn same_cover_has_same_lag(before: Queues, after: Queues, old_index: Int, index: Int) {
+  require after.list.size == before.list.size
+  require every k in 0..after.list.size {
+    after.list[k].covers(index) == before.list[k].covers(old_index)
+      and after.list[k].lag == before.list[k].lag
+  }
+
+  claim after.lag_of(index) == before.lag_of(old_index)
 }

@@ -1,91 +1,65 @@
-// What's always true of a row. Only claims use this, and it works from the lengths and gaps alone.
+// What's always true of a row. None of this is compiled.
 
 part of row
 
-// Returns an item by its index, where item 0 is the nearest to the exit.
-pub fn Row.item(self, index: Int) -> Item<T> {
-  var place = @store.first, end = @store.length - @store.lead
-  for _ in 0..index {
-    end -= @store.length_at(place)
-    place = @store.next(place)
-    end -= @store.gap_at(place)
-  }
-
-  Item { start: end - @store.length_at(place), end, value: @value(place) }
+pub spec fn Row.is_valid(self) -> Bool {
+  @store.layout.is_packed() and @is_tracked() and @has_marks_but(0)
 }
 
-// Whether the lengths and gaps add up, and all that the marks, gates and queues remember is true.
-pub fn Row.is_consistent(self) -> Bool {
-  if not @store.is_consistent() or not @has_sound_gates() or not @has_sound_queues() {
-    return false
-  }
-
-  if @store.size == 0 {
-    return @store.first == 0
-      and @store.lead == 0
-      and @store.room == @store.length
-      and @is_described(0, 0)
-  }
-
-  var place = @store.first, rear = @store.length
-  while place != @store.entrance() {
-    if @store.gap_at(place) > rear - @store.length_at(place) { return false }
-    front = rear - @store.gap_at(place)
-    rear = front - @store.length_at(place)
-    next = @store.next(place)
-    if not @is_described(place, front) { return false }
-    if index_of(next) > index_of(place) and not @is_marked(index_of(next), rear) { return false }
-    place = next
-  }
-
-  rear == @store.room and @is_described(place, 0)
+// Whether the lengths and gaps add up, and all that the gates and queues remember is true.
+spec fn Row.is_tracked(self) -> Bool {
+  @store.line.front(@store.size) == 0
+    and @gates.describes(@store.layout, @store.line)
+    and @has_sound_queues()
 }
 
-pub fn Row.queue_count(self) -> Size { @queues.list.size }
-
-fn Row.has_sound_gates(self) -> Bool {
-  var ceiling = @store.length
-  for gate in @gates.list {
-    if gate.position > ceiling or not @is_place(gate.head) { return false }
-    ceiling = gate.position - 1
+spec fn Row.has_sound_queues(self) -> Bool {
+  every queue in @queues.list {
+    queue.describes(@store.layout, @store.line)
+      and queue.lag <= @odometer
+      and @gates.spares(queue.start, queue.end)
   }
-
-  true
 }
 
-// Whether the queues are in order, and each is within a section.
-fn Row.has_sound_queues(self) -> Bool {
-  var floor = 0
-  for queue in @queues.list {
-    if not floor <= queue.start < queue.end or queue.lag > @odometer { return false }
-    if not @is_place(queue.start) or not @is_place(queue.end) { return false }
-    if @gates.list.any(gate => queue.start < gate.head < queue.end) { return false }
-    floor = queue.end
+// The top that a chunk's mark stands for.
+spec fn Row.marked_top(self, index: Int) -> Int {
+  require 0 <= index < @store.marks.size
+
+  @store.marks[index].number + @odometer - (@queues.lag_of(index) else 0)
+}
+
+// The mark that stands for a top, if it's relative to a queue that has this lag, or to none.
+spec fn Row.mark_for(self, top: Int, lag: Distance?) -> Mark {
+  Mark { number: top - @odometer + (lag else 0), is_queued: lag is not none }
+}
+
+// Whether a chunk's mark says so, if it's relative to a queue.
+spec fn Row.is_flagged(self, index: Int) -> Bool {
+  require 0 <= index < @store.marks.size
+
+  @store.marks[index].is_queued or @queues.lag_of(index) is none
+}
+
+spec fn Row.has_mark(self, index: Int, top: Int) -> Bool {
+  0 < index < @store.marks.size and @is_flagged(index) and @marked_top(index) == top
+}
+
+// Whether every chunk's mark is right, apart from this one's. The first chunk has none.
+spec fn Row.has_marks_but(self, index: Int) -> Bool {
+  every c in 1..@store.layout.count() { c == index or @has_mark(c, @store.top_of(c)) }
+}
+
+// Whether the items and the gates stand as they did, wherever they're now stored.
+pub spec fn Row.stands_as(self, before: Row<T>) -> Bool {
+  identical(@store.line, before.store.line)
+    and @store.has_same_values(before.store)
+    and @gates.stands_as(before.gates)
+}
+
+// Whether a list has exactly the items that overlap start..end, in order from the rank `first`.
+pub spec fn Row.lists_stretch(self, items: [Item<T>], first: Int, start: Int, end: Int) -> Bool {
+  @store.lists(items, first) and every i in 0..@store.size {
+    (max(start, @store.line.rear(i)) < min(end, @store.line.front(i)))
+      == (first <= i < first + items.size)
   }
-
-  true
-}
-
-fn Row.is_place(self, place: Place) -> Bool {
-  place == @store.entrance()
-    or (index_of(place) < @store.chunk_count() and slot_of(place) < @store.end_of(index_of(place)))
-}
-
-// Whether the gates and queues are right about the item at a place, or the entrance, whose front is
-// here.
-fn Row.is_described(self, place: Place, front: Distance) -> Bool {
-  for index, gate in @gates.list {
-    if (place >= gate.head) != (front <= gate.position) { return false }
-    if gate.head == place < @end_of_section(index + 1) and gate.head_front != front { return false }
-  }
-
-  is_queued = @queues.list.any(queue => max(queue.start, @store.first) < place < queue.end)
-  not (is_queued and @store.gap_at(place) > 0)
-}
-
-// Whether a chunk's mark is right, if this is its top.
-fn Row.is_marked(self, index: Size, top: Distance) -> Bool {
-  lag = @queues.list.first_where(queue => queue.start < place_of(index, 0) <= queue.end)?.lag
-  @store.has_queued_mark(index) == (lag is not none)
-    and @store.mark(index) == top - (@odometer - (lag else 0))
 }

@@ -425,19 +425,3 @@ pub fn Store.join(edit self, index: Size) {
   @layout = proof_only(@layout.joined(index))
   @marks = proof_only(@marks.without(index + 1))
 }
-
-// Whether each chunk is sound, none is empty unless it's the only one, and the size is right.
-pub fn Store.is_consistent(self) -> Bool {
-  var count = 0
-  for index in 0..@chunks.size() {
-    chunk = @chunk(index)
-    first = if index == 0 { @first } else { 0 }
-    if not chunk.is_consistent(first) or (chunk.end == first and @chunks.size() > 1) {
-      return false
-    }
-
-    count += chunk.end - first
-  }
-
-  count == @size and (@size == 0 or @chunk(0).gap(@first) == 0)
-}
