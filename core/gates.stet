@@ -110,14 +110,7 @@ pub inline fn Gates.note_inserted(edit self, place: Place, front: Distance) {
       and every m in 0..n { @list[m].head <= gate.head }
   }
 
-  claim @stands_as(old self)
-  claim every n, gate in @list {
-    was = old @list[n]
-    gate.head
-        == (if gate.position < front { Move.inserted(place).new_place(was.head) } else { was.head })
-      and gate.head_front
-        == if (old self).is_next_stop(n, place, front) { front } else { was.head_front }
-  }
+  claim @has_noted_insertion(old self, place, front)
 
   count = @count_ahead_of(front - 1)
   if count > 0 and @list[count - 1].head == place { @list[count - 1].head_front = front }
@@ -152,13 +145,7 @@ pub inline fn Gates.note_removed(
 ) {
   spec move = Move.removed(place, next)
   proved require every gate in @list { is_place(move.new_place(gate.head)) }
-  claim @stands_as(old self)
-  claim every n, gate in @list {
-    was = old @list[n]
-    gate.head == move.new_place(was.head)
-      and gate.head_front
-        == if (old self).is_next_stop(n, place, front) { next_front } else { was.head_front }
-  }
+  claim @has_noted_removal(old self, place, front, next, next_front)
 
   count = @count_ahead_of(front - 1)
   if count > 0 and @list[count - 1].head == place { @list[count - 1].head_front = next_front }
@@ -195,6 +182,32 @@ pub spec fn Gate.describes(self, layout: Layout, line: Line, next: Int) -> Bool 
 // Nothing is behind the last gate, so for that one this is off the lane.
 pub spec fn Gates.position_behind(self, number: Int) -> Int {
   if 0 <= number + 1 < @list.size { @list[number + 1].position } else { -1 }
+}
+
+pub spec fn Gates.has_noted_insertion(self, before: Gates, place: Place, front: Int) -> Bool {
+  @stands_as(before) and every n, gate in @list {
+    was = before.list[n]
+    gate.head
+        == (if gate.position < front { Move.inserted(place).new_place(was.head) } else { was.head })
+      and gate.head_front
+        == if before.is_next_stop(n, place, front) { front } else { was.head_front }
+  }
+}
+
+pub spec fn Gates.has_noted_removal(
+  self,
+  before: Gates,
+  place: Place,
+  front: Int,
+  next: Place,
+  next_front: Int,
+) -> Bool {
+  @stands_as(before) and every n, gate in @list {
+    was = before.list[n]
+    gate.head == Move.removed(place, next).new_place(was.head)
+      and gate.head_front
+        == if before.is_next_stop(n, place, front) { next_front } else { was.head_front }
+  }
 }
 
 // Whether a gate is the first that an item would meet, and has it as its head.

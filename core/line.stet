@@ -45,6 +45,7 @@ pub spec fn Line.has_moved(self, before: Line, rank: Int, distance: Int) -> Bool
 pub spec fn Line.has_gained(self, before: Line, rank: Int) -> Bool {
   @size() == before.size() + 1
     and 0 <= rank < @size()
+    and before.gap(rank) > 0
     and (every i in 0..=@size() {
       i == rank or @front(i) == before.front(if i < rank { i } else { i - 1 })
     })

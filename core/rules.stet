@@ -6,16 +6,20 @@ pub spec fn Row.is_valid(self) -> Bool {
   @store.layout.is_packed() and @is_tracked() and @has_marks_but(0)
 }
 
+spec fn Row.is_tracked(self) -> Bool { @is_tracked_in(@store.layout) }
+
 // Whether the lengths and gaps add up, and all that the gates and queues remember is true.
-spec fn Row.is_tracked(self) -> Bool {
+spec fn Row.is_tracked_in(self, layout: Layout) -> Bool {
   @store.line.front(@store.size) == 0
-    and @gates.describes(@store.layout, @store.line)
-    and @has_sound_queues()
+    and @gates.describes(layout, @store.line)
+    and @has_sound_queues_in(layout)
 }
 
-spec fn Row.has_sound_queues(self) -> Bool {
+spec fn Row.has_sound_queues(self) -> Bool { @has_sound_queues_in(@store.layout) }
+
+spec fn Row.has_sound_queues_in(self, layout: Layout) -> Bool {
   every queue in @queues.list {
-    queue.describes(@store.layout, @store.line)
+    queue.describes(layout, @store.line)
       and queue.lag <= @odometer
       and @gates.spares(queue.start, queue.end)
   }
@@ -54,6 +58,15 @@ pub spec fn Row.stands_as(self, before: Row<T>) -> Bool {
   identical(@store.line, before.store.line)
     and @store.has_same_values(before.store)
     and @gates.stands_as(before.gates)
+}
+
+// Whether the row is valid, and the only change is that so many items have gone, from a rank on.
+pub spec fn Row.has_lost(self, before: Row<T>, rank: Int, count: Int) -> Bool {
+  @is_valid() and @store.has_lost(before.store, rank, count) and @gates.stands_as(before.gates)
+}
+
+pub spec fn Row.is_past_every_gate(self, rank: Int) -> Bool {
+  rank < @store.size and every gate in @gates.list { gate.position < @store.line.front(rank) }
 }
 
 // Whether a list has exactly the items that overlap start..end, in order from the rank `first`.
