@@ -15,7 +15,7 @@ pub type Distance = chunk.Distance
 pub type Length = chunk.Length
 
 pub type Lane<T: Owned> { row: Row<T> }
-  tested claim @row.is_valid()
+  claim @row.is_valid()
 
 pub type Exit = open | closed
 
@@ -57,11 +57,10 @@ pub fn Lane.size(self) -> Size { @row.store.size }
 // Moves each item forward by a distance, or as far as it can go, and returns those that left, in
 // the order that they left. An item leaves, whole, as soon as its front would pass an open exit.
 pub fn Lane.advance(edit self, distance: Distance, exit: Exit) -> List<Departed<T>> {
-  tested claim never panics
+  claim never panics
   claim terminates
-  tested claim @has_advanced(old self, distance, exit)
-    and @size() + result.size == (old self).size()
-  tested claim every i, item in result { (old self).departs_as(i, item, distance) }
+  claim @has_advanced(old self, distance, exit) and @size() + result.size == (old self).size()
+  claim every i, item in result { (old self).departs_as(i, item, distance) }
 
   @row.store.prefetch_first_item()
   if @row.ride(distance) { return [] }
@@ -72,17 +71,19 @@ pub fn Lane.advance(edit self, distance: Distance, exit: Exit) -> List<Departed<
 
   // No item that remains can get past the exit, so it no longer matters that it's open.
   departed = @row.depart(distance)
+  spec remaining = self
   if not @row.ride(distance) { @row.advance(distance) }
+  proof leaving_and_moving_advance(old self, remaining, self, departed, distance)
   departed
 }
 
 // Puts an item on start..start + length. If it doesn't fit there, this fails and changes nothing.
 pub fn Lane.insert(edit self, start: Int, length: Length, take value: T) fails Refusal {
-  tested claim never panics
-  tested claim succeeds == (old self).is_free(start, start + length)
+  claim never panics
+  claim succeeds == (old self).is_free(start, start + length)
   claim if fails { identical(self, old self) }
   claim @length() == (old self).length() and @has_same_gates(old self)
-  tested claim if succeeds {
+  claim if succeeds {
     any index in 0..@size() {
       @has_gained(old self, index) and @holds(index, start, start + length, old value)
     }
@@ -102,14 +103,19 @@ fn Lane.insert_anywhere(edit self, start: Int, length: Length, take value: T) fa
 
 // Says whether `insert` would succeed, so that you can ask before you give up a value.
 pub fn Lane.fits(self, start: Int, length: Length) -> Bool {
-  tested claim never panics
-  tested claim result == @is_free(start, start + length)
+  claim never panics
+  claim result == @is_free(start, start + length)
 
   _ = @gap_for(start, length) catch _ { return false }
   true
 }
 
 fn Lane.gap_for(self, start: Int, length: Length) -> Gap fails Refusal {
+  claim succeeds == @is_free(start, start + length)
+  claim if succeeds {
+    @row.store.has_gap(result) and result.start <= start and start + length <= result.end
+  }
+
   if start < 0 or start > @length() - length { fail :off_lane }
   gap = @row.locate(start)
   if start < gap.start or start + length > gap.end { fail :occupied }
@@ -119,10 +125,10 @@ fn Lane.gap_for(self, start: Int, length: Length) -> Gap fails Refusal {
 
 // Takes out the item that covers a position, if there is one. The others stay where they are.
 pub fn Lane.remove(edit self, position: Int) -> Removed<T>? {
-  tested claim never panics
+  claim never panics
   claim @length() == (old self).length() and @has_same_gates(old self)
-  tested claim (result is none) == (old self).is_vacant(position, position + 1)
-  tested claim if result is some(item) {
+  claim (result is none) == (old self).is_vacant(position, position + 1)
+  claim if result is some(item) {
     item.start <= position < item.end and any index in 0..=@size() {
       (old self).has_gained(self, index)
         and (old self).holds(index, item.start, item.end, item.value)
@@ -142,6 +148,12 @@ pub fn Lane.get(self, position: Int) -> edit T? {
 }
 
 fn Lane.gap_ahead_of_item_at(self, position: Int) -> Gap? {
+  claim (result is none) == @is_vacant(position, position + 1)
+  claim if result is some(gap) {
+    index = @row.store.layout.rank(gap.place)
+    @row.store.has_gap(gap) and index < @size() and @start_of(index) <= position < @end_of(index)
+  }
+
   if position < 0 or position >= @length() { return none }
   gap = @row.locate(position)
   if position < gap.start { gap } else { none }
@@ -150,9 +162,9 @@ fn Lane.gap_ahead_of_item_at(self, position: Int) -> Gap? {
 // Puts a gate at a position from 0 to the lane's length, unless there's one there already. No
 // item's front will pass it. An item whose front has already passed carries on.
 pub fn Lane.place_gate(edit self, position: Int) fails Refusal {
-  tested claim never panics
+  claim never panics
   claim succeeds == (0 <= position <= @length())
-  tested claim @has_same_items(old self)
+  claim @has_same_items(old self)
   claim every other: Int {
     @is_gate(other) == ((old self).is_gate(other) or (succeeds and other == position))
   }
@@ -163,10 +175,10 @@ pub fn Lane.place_gate(edit self, position: Int) fails Refusal {
 
 // Takes away the gate at a position, and says whether there was one.
 pub fn Lane.remove_gate(edit self, position: Int) -> ignorable Bool {
-  tested claim never panics
-  tested claim result == (old self).is_gate(position)
-  tested claim @has_same_items(old self)
-  tested claim every other: Int {
+  claim never panics
+  claim result == (old self).is_gate(position)
+  claim @has_same_items(old self)
+  claim every other: Int {
     @is_gate(other) == ((old self).is_gate(other) and other != position)
   }
 
@@ -175,7 +187,7 @@ pub fn Lane.remove_gate(edit self, position: Int) -> ignorable Bool {
 
 pub fn Lane.has_gate(self, position: Int) -> Bool {
   claim never panics
-  tested claim result == @is_gate(position)
+  claim result == @is_gate(position)
 
   @row.gates.has(position)
 }
@@ -185,8 +197,8 @@ pub fn Lane.gates(self) -> List<Distance> { @row.gates.list.map(gate => gate.pos
 
 // Returns every item, beginning with the nearest to the exit.
 pub fn Lane.items(self) -> List<Item<T>> {
-  tested claim result.size == @size()
-  tested claim every i, item in result { @holds(i, item.start, item.end, item.value) }
+  claim result.size == @size()
+  claim every i, item in result { @holds(i, item.start, item.end, item.value) }
 
   @items_in(0, @length())
 }
@@ -194,35 +206,69 @@ pub fn Lane.items(self) -> List<Item<T>> {
 // Returns the items that cover any part of start..end, beginning with the nearest to the exit. The
 // stretch may reach beyond the lane.
 pub fn Lane.items_in(self, start: Int, end: Int) -> List<Item<T>> {
-  tested claim never panics
-  tested claim any first in 0..=@size() { @lists_stretch(result, first, start, end) }
+  claim never panics
+  claim any first in 0..=@size() { @lists_stretch(result, first, start, end) }
 
   @row.items_in(start, end)
 }
 
 // Returns the free space ahead of each of `items()`, and then the room at the entrance.
 pub fn Lane.gaps(self) -> List<Distance> {
-  tested claim never panics
-  tested claim result.size == @size() + 1 and result[@size()] == @room_at_entrance()
-  tested claim every i in 0..@size() { result[i] == @limit_of(i) - @end_of(i) }
-  tested claim range_list(0, @size()).sum(i => @end_of(i) - @start_of(i)) + result.sum()
-    == @length()
+  claim never panics
+  claim result.size == @size() + 1 and result[@size()] == @room_at_entrance()
+  claim every i in 0..@size() { result[i] == @limit_of(i) - @end_of(i) }
+  claim range_list(0, @size()).sum(i => @end_of(i) - @start_of(i)) + result.sum() == @length()
 
-  @row.store.gaps()
+  gaps = @row.store.gaps()
+  proof lengths_and_gaps_add_up(self, gaps, @size())
+  gaps
 }
 
 // Returns the free space between the entrance and the last item, or the exit if there are no items.
 pub fn Lane.room_at_entrance(self) -> Distance {
   claim never panics
-  tested claim result == @limit_of(@size())
+  claim result == @limit_of(@size())
 
   @row.store.room
 }
 
 // Every item is wholly on the lane, and wholly behind those that are listed before it.
 pub proof fn items_never_overlap<T: Owned>(lane: Lane<T>) {
-  tested claim every i in 0..lane.size() { 0 <= lane.start_of(i) < lane.end_of(i) <= lane.length() }
-  tested claim every i in 0..lane.size() {
+  claim every i in 0..lane.size() { 0 <= lane.start_of(i) < lane.end_of(i) <= lane.length() }
+  claim every i in 0..lane.size() {
     every ahead in 0..i { lane.end_of(i) <= lane.start_of(ahead) }
   }
+}
+
+proof fn leaving_and_moving_advance<T: Owned>(
+  start: Lane<T>,
+  remaining: Lane<T>,
+  end: Lane<T>,
+  departed: [Departed<T>],
+  distance: Int,
+) {
+  require remaining.row.has_let_go(start.row, departed, distance),
+    not remaining.row.would_leave(0, distance)
+  require end.row.has_carried(remaining.row, distance)
+  claim end.has_advanced(start, distance, :open)
+
+  prove every i in 0..start.size() {
+    start.would_leave(i, distance) == start.row.would_leave(i, distance)
+  } by {
+    prove every gate in start.row.gates.list { start.is_gate(gate.position) }
+  }
+
+  prove not start.row.would_leave(departed.size, distance)
+  prove every i in 0..start.size() { (i < departed.size) == start.row.would_leave(i, distance) }
+  prove every i in 0..end.size() { end.has_carried(i, start, i + departed.size, distance) }
+}
+
+// The first few items and the gaps ahead of them reach from the exit to the last one's rear.
+proof fn lengths_and_gaps_add_up<T: Owned>(lane: Lane<T>, gaps: [Distance], count: Int) {
+  require 0 <= count < gaps.size, every i in 0..count { gaps[i] == lane.row.store.line.gap(i) }
+  claim range_list(0, count).sum(i => lane.end_of(i) - lane.start_of(i)) + gaps[..count].sum()
+    == lane.length() - lane.limit_of(count)
+  decreases count
+
+  if count > 0 { lengths_and_gaps_add_up(lane, gaps, count - 1) }
 }

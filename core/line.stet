@@ -30,6 +30,12 @@ pub spec fn Line.rear(self, rank: Int) -> Int { @top(rank + 1) }
 pub spec fn Line.gap(self, rank: Int) -> Int { @top(rank) - @front(rank) }
 pub spec fn Line.length_of(self, rank: Int) -> Int { @front(rank) - @rear(rank) }
 
+pub spec fn Line.has_same_lengths(self, before: Line) -> Bool {
+  @size() == before.size() and @top(0) == before.top(0) and every i in 1..=@size() {
+    @front(i - 1) - @top(i) == before.front(i - 1) - before.top(i)
+  }
+}
+
 // Whether the only change is that the items from a rank on have moved by a distance.
 pub spec fn Line.has_moved(self, before: Line, rank: Int, distance: Int) -> Bool {
   @size() == before.size()

@@ -169,6 +169,10 @@ pub spec fn Queues.lag_of(self, index: Int) -> Distance? {
   @list.first_where(queue => queue.covers(index))?.lag
 }
 
+pub spec fn Queues.end_of(self, number: Int) -> Place {
+  if 0 <= number < @list.size { @list[number].end } else { 0 }
+}
+
 pub spec fn Queues.lag_without(self, number: Int, index: Int) -> Distance? {
   require 0 <= number < @list.size
 

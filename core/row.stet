@@ -4,7 +4,7 @@
 // its top, which is the rear of the item ahead of it. A mark is relative to something that moves as
 // that item does, so advancing only rewrites it when the item joins a queue.
 
-part advance, edits, queueing, rules, tracking
+part advance, edits, progress, queueing, rules, tracking
 
 import ./chunk { Distance, Length, capacity }
 import ./gates { Gate, Gates, heads_are_in_order }
@@ -12,6 +12,7 @@ import ./layout {
   Layout, departure_lowers_ranks, insertion_raises_ranks, join_keeps_ranks, removal_lowers_ranks,
   shift_keeps_ranks, split_keeps_ranks,
 }
+import ./line { Line }
 import ./places { Move, Place, index_of, place_of, slot_of }
 import ./queues { Queue, Queues, same_cover_has_same_lag }
 import ./store { Gap, Item, Mark, Spot, Store }
