@@ -5,6 +5,10 @@
 
 pub module
 
+// A `proved require` in core/ mustn't call ordinary code, even `index_of`. It would be proved
+// here, but a program that imports the lane couldn't be released. slow/importer.sh checks for that.
+must not panic
+
 part terms
 
 import ./core/chunk

@@ -10,6 +10,8 @@ const ones: u64 = 0x0001_0001_0001_0001
 const low_bytes = 0xff * ones
 const high_bits = 0x8000 * ones
 
+const longest = Int.max_value()
+
 pub type Distance = Int where it >= 0
 pub type Length = Int where it >= 1
 
@@ -64,8 +66,8 @@ pub inline fn Chunk.set_gap(edit self, slot: Size, gap: Distance) {
   @set_number(2 * slot, gap)
 }
 
-pub inline fn Chunk.value(self, slot: Size) -> edit T {
-  @values[slot] else panic("the slot is vacant")
+pub inline fn Chunk.value(self, slot: Size) -> edit T? {
+  if slot < capacity { @values[slot] } else { none }
 }
 
 pub inline fn Chunk.prefetch(self, slot: Size) {
@@ -91,6 +93,8 @@ inline fn Chunk.set_number(edit self, index: Int, number: Distance) {
 }
 
 fn Chunk.set_wide_number(edit self, index: Int, number: Distance) {
+  require 0 <= index < 2 * capacity
+
   if @wide is none {
     var wide: Box<[Distance; 2 * capacity]> = Box.of([0; 2 * capacity])
     for at in 0..2 * capacity {
@@ -175,7 +179,7 @@ pub inline fn Chunk.vacate(edit self, slot: Size) -> T {
   claim identical((old self).value_in(slot), some(result))
 
   @set_number(2 * slot + 1, 0)
-  @values[slot].take() else panic("the slot is vacant")
+  @values[slot].take() else never
 }
 
 pub fn Chunk.remove(edit self, slot: Size) -> T {
@@ -216,7 +220,7 @@ pub fn Chunk.take_from(edit self, edit other: Chunk<T>, first_slot: Size) {
 
 // Returns the space that the items before a slot take, with their gaps.
 pub fn Chunk.span(self, end: Size) -> Distance {
-  proved require end <= capacity and @depth_of(end) <= Int.max_value()
+  proved require end <= capacity and @depth_of(end) <= longest
   claim result == @depth_of(end)
 
   var total = 0
@@ -232,7 +236,7 @@ pub fn Chunk.span(self, end: Size) -> Distance {
 
 // Finds the first item whose rear is at least this far behind the start of the first gap.
 pub inline fn Chunk.find(self, depth: Length) -> Found {
-  proved require depth <= @depth_of(@end) <= Int.max_value()
+  proved require depth <= @depth_of(@end) <= longest
   claim @is_found(result, depth) and result.slot < @end
 
   found = if @wide is none { @find_narrow(depth) } else { @find_wide(depth) }
@@ -318,7 +322,7 @@ inline fn count_below(rears: u64, depth: Length) -> Size {
 }
 
 fn Chunk.find_wide(self, depth: Length) -> Found {
-  proved require depth <= @depth_of(@end) <= Int.max_value()
+  proved require depth <= @depth_of(@end) <= longest
   claim @is_found(result, depth)
 
   var slot = 0, passed = 0

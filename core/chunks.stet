@@ -18,41 +18,55 @@ pub type Chunks<T: Owned> {
 type Entry<T: Owned> { mark: Int = 0, chunk: Box<Chunk<T>>? = none }
 
 pub fn Chunks.new() -> Chunks<T> {
-  claim result.size() == 1 and result.chunk(0).end == 0
+  claim result.count() == 1 and result.chunk(0).end == 0
 
   Chunks { first: Chunk<T>.empty(), entries: [Entry<T> {}] }
 }
 
 pub inline fn Chunks.size(self) -> Size { @entries.size - @unused }
-pub inline fn Chunks.mark(self, index: Size) -> edit Int { @entries[@unused + index].mark }
 
-pub inline fn Chunks.at(self, index: Size) -> edit Box<Chunk<T>> {
-  if index == 0 { @first } else { @entries[@unused + index].chunk else panic("it's unused") }
+pub inline fn Chunks.mark(self, index: Size) -> Int {
+  proved require index < @count()
+
+  @entries[@unused + index].mark
+}
+
+pub inline fn Chunks.set_mark(edit self, index: Size, mark: Int) {
+  proved require index < @count()
+
+  @entries[@unused + index].mark = mark
+}
+
+// This can miss, since a guard inside a function that lends a place can't be proved from claims.
+pub inline fn Chunks.get(self, index: Size) -> edit Box<Chunk<T>>? {
+  if index == 0 { return @first }
+  edit entry = try @entries.get(@unused + index)
+  entry.chunk
 }
 
 // Adds a chunk behind another. The caller has to set its mark.
 pub fn Chunks.insert_behind(edit self, index: Size, take chunk: Box<Chunk<T>>) {
-  proved require index < @size()
-  claim @size() == (old self).size() + 1 and identical(@chunk(index + 1), chunk.value)
-  claim @keeps(old self, 0, index + 1, 0) and @keeps(old self, index + 2, @size(), -1)
+  proved require index < @count()
+  claim @count() == (old self).count() + 1 and identical(@chunk(index + 1), chunk.value)
+  claim @keeps(old self, 0, index + 1, 0) and @keeps(old self, index + 2, @count(), -1)
 
   @entries.insert(@unused + index + 1, Entry { chunk })
 }
 
 pub fn Chunks.remove_behind(edit self, index: Size) -> Box<Chunk<T>> {
-  proved require index + 1 < @size()
-  claim @size() == (old self).size() - 1 and identical(result.value, (old self).chunk(index + 1))
-  claim @keeps(old self, 0, index + 1, 0) and @keeps(old self, index + 1, @size(), 1)
+  proved require index + 1 < @count()
+  claim @count() == (old self).count() - 1 and identical(result.value, (old self).chunk(index + 1))
+  claim @keeps(old self, 0, index + 1, 0) and @keeps(old self, index + 1, @count(), 1)
 
-  @entries.remove(@unused + index + 1).chunk else panic("it's unused")
+  @entries.remove(@unused + index + 1).chunk else never
 }
 
 pub fn Chunks.remove_first(edit self) {
-  proved require @size() > 1
-  claim @size() == (old self).size() - 1 and @keeps(old self, 0, @size(), 1)
+  proved require @count() > 1
+  claim @count() == (old self).count() - 1 and @keeps(old self, 0, @count(), 1)
 
   @unused += 1
-  @first = @entries[@unused].chunk.take() else panic("it's unused")
+  @first = @entries[@unused].chunk.take() else never
   if @unused > (@entries.size - @unused) / 4 {
     @entries.remove_range(0, @unused)
     @unused = 0
@@ -64,7 +78,7 @@ pub fn Chunks.remove_first(edit self) {
 // It walks in long strides and then in shorter ones. Callers tend to ask about the same positions
 // on every tick, so these branches are predicted, where a binary search would wait for each load.
 pub inline fn Chunks.last_above(self, number: Int) -> Size {
-  claim result < @size() and (result + 1 == @size() or @mark_of(result + 1) <= number)
+  claim result < @count() and (result + 1 == @count() or @mark_of(result + 1) <= number)
 
   entries = @entries[@unused..]
   var index = 0
@@ -91,8 +105,10 @@ fn last_group_above<T: Owned>(entries: [Entry<T>], number: Int) -> Size {
 
 // The terms that the claims are written in.
 
+pub spec fn Chunks.count(self) -> Int { @entries.size - @unused }
+
 pub spec fn Chunks.chunk(self, index: Int) -> Chunk<T> {
-  if 0 < index < @size() and @entries[@unused + index].chunk is some(chunk) {
+  if 0 < index < @count() and @entries[@unused + index].chunk is some(chunk) {
     chunk.value
   } else {
     @first.value
@@ -100,7 +116,7 @@ pub spec fn Chunks.chunk(self, index: Int) -> Chunk<T> {
 }
 
 pub spec fn Chunks.mark_of(self, index: Int) -> Int {
-  if 0 <= index < @size() { @entries[@unused + index].mark } else { 0 }
+  if 0 <= index < @count() { @entries[@unused + index].mark } else { 0 }
 }
 
 // Whether the chunks first..end and their marks are as they were before, when their indexes were

@@ -3,7 +3,7 @@ test "a search finds the last mark above a number, however many there are" {
   var chunks = Chunks<Int>.new()
   for index in 1..count {
     chunks.insert_behind(index - 1, Chunk<Int>.empty())
-    chunks.mark(index) = -2 * index
+    chunks.set_mark(index, -2 * index)
   }
 
   for depth in 0..2 * count + 2 {

@@ -107,7 +107,7 @@ pub spec fn Store.top_of(self, index: Int) -> Int {
 
 // Whether a place's chunk has no vacant slots at its start, and no other chunk is empty.
 pub spec fn Store.can_edit(self, place: Place) -> Bool {
-  (index_of(place) > 0 or @first == 0) and @layout.is_packed_but(index_of(place))
+  (chunk_of(place) > 0 or @first == 0) and @layout.is_packed_but(chunk_of(place))
 }
 
 proof fn chunk_has_items<T: Owned>(store: Store<T>, index: Int) {
@@ -159,5 +159,140 @@ proof fn depths_match<T: Owned>(store: Store<T>, index: Int, slot: Int) {
   if slot > 0 {
     depths_match(store, index, slot - 1)
     slot_has_item(store, index, slot - 1)
+  }
+}
+
+// Whether a slot holds the item that was in another. It may have been given a new gap.
+spec fn has_kept<T: Owned>(
+  chunk: Chunk<T>,
+  slot: Int,
+  was: Chunk<T>,
+  old_slot: Int,
+  is_regapped: Bool,
+  gap: Int,
+) -> Bool {
+  chunk.gap_in(slot) == (if is_regapped { gap } else { was.gap_in(old_slot) })
+    and chunk.length_in(slot) == was.length_in(old_slot)
+    and identical(chunk.value_in(slot), was.value_in(old_slot))
+}
+
+// Whether the only chunks that have changed are these two.
+spec fn has_only_changed<T: Owned>(
+  before: Chunks<T>,
+  after: Chunks<T>,
+  one: Int,
+  other: Int,
+) -> Bool {
+  every c in 0..before.count() {
+    c == one or c == other or identical(after.chunk(c), before.chunk(c))
+  }
+}
+
+proof fn insertion_keeps_items<T: Owned>(
+  before: Store<T>,
+  chunks: Chunks<T>,
+  layout: Layout,
+  line: Line,
+  place: Place,
+) {
+  spec index = index_of(place)
+  spec slot = slot_of(place)
+  spec rank = before.layout.rank(place)
+  spec chunk = chunks.chunk(index)
+  spec was = before.chunks.chunk(index)
+
+  require before.layout.has(place), rank >= 0
+  require line.has_gained(before.line, rank), layout.has_raised(before.layout, index + 1, 1)
+  require has_only_changed(before.chunks, chunks, index, index), chunk.end == was.end + 1
+  require is_item(chunk, slot, line, rank), chunk.keeps(was, 0, slot, 0)
+  require every s in slot + 1..chunk.end {
+    has_kept(chunk, s, was, s - 1, s == slot + 1, line.gap(rank + 1))
+  }
+
+  claim has_items(chunks, layout, line)
+  claim identical(value_in(chunks, layout, rank), chunk.value_in(slot))
+  claim every i in 0..line.size() {
+    i == rank
+      or identical(value_in(chunks, layout, i), before.value_of(if i < rank { i } else { i - 1 }))
+  }
+
+  place_has_item(before, place)
+  prove is_part(chunk, layout, line, index) by { chunk_has_items(before, index) }
+  prove every c in 0..layout.count() {
+    c == index or is_part(chunks.chunk(c), layout, line, c)
+  } by {
+    chunk_has_items(before, c)
+    prove c <= index or before.layout.base(c) > rank
+  }
+
+  prove every i in 0..line.size() {
+    i == rank
+      or identical(value_in(chunks, layout, i), before.value_of(if i < rank { i } else { i - 1 }))
+  } by {
+    c = layout.index_for(i)
+    s = i - layout.base(c)
+    slot_has_item(before, c, if c == index and s > slot { s - 1 } else { s })
+    unfold value_in(chunks, layout, i)
+  }
+
+  prove layout.index_for(rank) == index
+}
+
+proof fn removal_keeps_items<T: Owned>(
+  before: Store<T>,
+  chunks: Chunks<T>,
+  layout: Layout,
+  line: Line,
+  place: Place,
+  behind: Place,
+) {
+  spec index = index_of(place)
+  spec slot = slot_of(place)
+  spec rank = before.layout.rank(place)
+  spec gap = if rank > 0 { line.gap(rank) } else { 0 }
+  spec chunk = chunks.chunk(index)
+  spec was = before.chunks.chunk(index)
+  spec next = chunks.chunk(index + 1)
+  spec next_was = before.chunks.chunk(index + 1)
+
+  require before.layout.has_item(place),
+    before.layout.is_at(behind, rank + 1),
+    before.layout.is_packed()
+  require is_next(behind, place)
+  require line.has_lost(before.line, rank, 1), layout.has_raised(before.layout, index + 1, -1)
+  require has_only_changed(before.chunks, chunks, index, index_of(behind))
+  require chunk.end == was.end - 1, chunk.keeps(was, 0, slot, 0)
+  require every s in slot..chunk.end { has_kept(chunk, s, was, s + 1, s == slot, gap) }
+  require if index_of(behind) > index {
+    next.end == next_was.end
+      and every s in 0..next.end { has_kept(next, s, next_was, s, s == 0, gap) }
+  }
+
+  claim has_items(chunks, layout, line)
+  claim every i in 0..line.size() {
+    identical(value_in(chunks, layout, i), before.value_of(if i < rank { i } else { i + 1 }))
+  }
+
+  place_has_item(before, place)
+  place_has_item(before, behind)
+  prove is_part(chunk, layout, line, index) by { chunk_has_items(before, index) }
+  prove if index_of(behind) > index { is_part(next, layout, line, index + 1) } by {
+    chunk_has_items(before, index + 1)
+  }
+
+  prove every c in 0..layout.count() {
+    index <= c <= index_of(behind) or is_part(chunks.chunk(c), layout, line, c)
+  } by {
+    chunk_has_items(before, c)
+    prove c <= index_of(behind) or before.layout.base(c) > rank + 1
+  }
+
+  prove every i in 0..line.size() {
+    identical(value_in(chunks, layout, i), before.value_of(if i < rank { i } else { i + 1 }))
+  } by {
+    c = layout.index_for(i)
+    s = i - layout.base(c)
+    slot_has_item(before, c, if c == index and s >= slot { s + 1 } else { s })
+    unfold value_in(chunks, layout, i)
   }
 }

@@ -22,7 +22,7 @@ pub inline fn Row.feed(edit self, start: Distance, length: Length, take value: T
   last = @store.chunk_count() - 1
   if @store.end_of(last) == capacity { @split(last, capacity, @store.room) }
   spec before = self
-  spec place = @store.entrance()
+  spec place = @store.layout.entrance()
   @store.push(start, length, value)
   proof insertion_is_tracked(before, self, place)
 }

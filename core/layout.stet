@@ -23,6 +23,8 @@ pub spec fn Layout.base(self, index: Int) -> Int {
 pub spec fn Layout.size(self) -> Int { @base(@count()) }
 pub spec fn Layout.end_of(self, index: Int) -> Int { @base(index + 1) - @base(index) }
 
+pub spec fn Layout.entrance(self) -> Place { (@count() - 1) * stride + @end_of(@count() - 1) }
+
 // Whether a place is an item's, that of one that has left, or the entrance.
 pub spec fn Layout.has(self, place: Int) -> Bool {
   opaque
@@ -215,7 +217,7 @@ pub proof fn shift_keeps_ranks(before: Layout, after: Layout, count: Size) {
 
 pub proof fn split_keeps_ranks(before: Layout, after: Layout, index: Size, slot: Size) {
   require before.can_split(index, slot), after.has_split(before, index, slot)
-  claim after.keeps_ranks(before, :split(place_of(index, slot)))
+  claim after.keeps_ranks(before, :split(index * stride + slot))
   claim if before.is_packed() {
     after.is_packed_but(index + 1) and (slot == before.end_of(index) or after.is_packed())
   }
@@ -223,7 +225,7 @@ pub proof fn split_keeps_ranks(before: Layout, after: Layout, index: Size, slot:
 
 pub proof fn join_keeps_ranks(before: Layout, after: Layout, index: Size, end: Size) {
   require before.can_join(index), after.has_joined(before, index), end == before.end_of(index)
-  claim after.keeps_ranks(before, :joined(place_of(index, end)))
+  claim after.keeps_ranks(before, :joined(index * stride + end))
   claim if before.is_packed_but(index) or before.is_packed_but(index + 1) { after.is_packed() }
 }
 

@@ -9,7 +9,12 @@ pub type Place = Size
 // The next power of two above `capacity`, since a slot can be that when it stands for the entrance.
 pub const stride = 1 << u64(capacity).bit_width()
 
-pub inline fn place_of(index: Size, slot: Size) -> Place { index * stride + slot }
+pub inline fn place_of(index: Size, slot: Size) -> Place {
+  proved require index <= 1 << 48 and slot < stride
+
+  index * stride + slot
+}
+
 pub inline fn index_of(place: Place) -> Size { place / stride }
 pub inline fn slot_of(place: Place) -> Size { place % stride }
 
@@ -64,7 +69,13 @@ pub inline fn Move.is_within_a_chunk(self) -> Bool { self is not :split(_) | :jo
 
 // The same in exact numbers, for the claims.
 
+pub spec fn chunk_of(place: Int) -> Int { place / stride }
 pub spec fn is_place(number: Int) -> Bool { 0 <= number < stride << 48 }
+
+// Whether a place is the next in its chunk after another, or else the first in the next chunk.
+pub spec fn is_next(next: Int, place: Int) -> Bool {
+  next == place + 1 or next == (place / stride + 1) * stride
+}
 
 pub spec fn Move.new_place(self, place: Int) -> Int {
   opaque

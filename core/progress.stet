@@ -193,7 +193,7 @@ spec fn Row.has_marked_behind(
   lag: Distance,
 ) -> Bool {
   @store.layout.is_at(next, @store.layout.rank(place) + 1)
-    and (next == place + 1 or next == place_of(index_of(place) + 1, 0))
+    and is_next(next, place)
     and @store.marks.size == before.store.marks.size
     and every c in 1..@store.marks.size {
       @store.marks[c]

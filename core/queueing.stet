@@ -37,7 +37,7 @@ fn Row.forget_if_short(edit self, number: Size) {
 inline fn Row.unqueue(edit self, place: Place, behind: Place) {
   proved require @is_valid() and @store.layout.has_item(place)
   proved require @store.layout.is_at(behind, @store.layout.rank(place) + 1)
-  proved require behind == place + 1 or behind == place_of(index_of(place) + 1, 0)
+  proved require is_next(behind, place)
   claim @is_tracked() and @store.has_same_values(old @store)
   claim @has_marks_but(if index_of(behind) > index_of(place) { index_of(behind) } else { 0 })
   claim every queue in @queues.list { not queue.start <= place < queue.end }

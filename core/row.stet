@@ -13,7 +13,7 @@ import ./layout {
   shift_keeps_ranks, split_keeps_ranks,
 }
 import ./line { Line }
-import ./places { Move, Place, index_of, place_of, slot_of }
+import ./places { Move, Place, index_of, is_next, place_of, slot_of }
 import ./queues { Queue, Queues, same_cover_has_same_lag }
 import ./store { Gap, Item, Mark, Spot, Store }
 
@@ -35,7 +35,7 @@ pub fn Row.new(length: Length) -> Row<T> {
   Row { odometer: 0, store: Store(length), gates: Gates(), queues: Queues() }
 }
 
-pub inline fn Row.value(self, place: Place) -> edit T { @store.value(place) }
+pub inline fn Row.value(self, place: Place) -> edit T? { @store.value(place) }
 
 // Returns where the space that a chunk covers ends, on the side of the exit.
 inline fn Row.top_of(self, index: Size) -> Distance {

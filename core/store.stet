@@ -8,7 +8,7 @@ import ./chunk { Chunk, Distance, Length, capacity }
 import ./chunks { Chunks }
 import ./layout { Layout }
 import ./line { Line }
-import ./places { Place, index_of, place_of, slot_of }
+import ./places { Place, chunk_of, index_of, is_next, place_of, slot_of }
 
 pub type Store<T: Owned> {
   // The gap ahead of the first item, which is 0 in its chunk. With no items, this is 0 too.
@@ -33,7 +33,7 @@ pub type Store<T: Owned> {
   claim @room == @line.gap(@size) and @lead == if @size > 0 { @line.gap(0) } else { 0 }
   claim @size == @layout.size() and @first == -@layout.base(0)
   claim @layout.is_at(@first, 0) or (@layout.base(1) == 0 and @layout.count() > 1)
-  claim @chunks.size() == @layout.count() and @marks.size == @layout.count()
+  claim @chunks.count() == @layout.count() and @marks.size == @layout.count()
   claim has_items(@chunks, @layout, @line)
   claim has_marks(@chunks, @marks)
 
@@ -63,7 +63,11 @@ pub fn Store.new(length: Length) -> Store<T> {
   }
 }
 
-inline fn Store.chunk(self, index: Size) -> edit Chunk<T> { @chunks.at(index).value }
+inline fn Store.chunk(self, index: Size) -> read Chunk<T> {
+  proved require index < @chunks.count()
+
+  (@chunks.get(index) else never).value
+}
 
 pub inline fn Store.chunk_count(self) -> Size { @chunks.size() }
 
@@ -87,15 +91,16 @@ pub inline fn Store.entrance(self) -> Place {
 pub inline fn Store.next(self, place: Place) -> Place {
   proved require @layout.has_item(place) and @layout.is_packed()
   claim @layout.is_at(result, @layout.rank(place) + 1)
-  claim result == place + 1 or result == place_of(index_of(place) + 1, 0)
+  claim is_next(result, place)
 
   index = index_of(place)
   is_last = slot_of(place) + 1 == @end_of(index) and index + 1 < @chunks.size()
   if is_last { place_of(index + 1, 0) } else { place + 1 }
 }
 
-pub inline fn Store.value(self, place: Place) -> edit T {
-  @chunk(index_of(place)).value(slot_of(place))
+pub inline fn Store.value(self, place: Place) -> edit T? {
+  edit chunk = try @chunks.get(index_of(place))
+  chunk.value.value(slot_of(place))
 }
 
 pub inline fn Store.length_at(self, place: Place) -> Length {
@@ -134,8 +139,9 @@ pub inline fn Store.set_mark(edit self, index: Size, number: Int, is_queued: Boo
   claim @marks == (old @marks).with_item_at(index, Mark { number, is_queued })
   claim @has_same_values(old self)
 
-  @chunks.mark(index) = number
-  @chunks.at(index).has_queued_mark = is_queued
+  @chunks.set_mark(index, number)
+  edit chunk = @chunks.get(index) else never
+  chunk.has_queued_mark = is_queued
   @marks = proof_only(@marks.with_item_at(index, Mark { number, is_queued }))
 }
 
@@ -200,11 +206,11 @@ pub inline fn Store.items_from(self, spot: Spot, position: Int) -> List<Item<T>>
     invariant front == @line.front(rank + items.size)
     invariant @lists(items, rank)
       and every i in rank..rank + items.size { @line.front(i) > position }
-    decreases @size - items.size
+    decreases front
 
     proof slot_has_item(self, index, slot)
     rear = front - chunk.length(slot)
-    items.push(Item { start: rear, end: front, value: chunk.value(slot) })
+    items.push(Item { start: rear, end: front, value: chunk.value(slot) else never })
     slot += 1
     if slot == chunk.end {
       index += 1
@@ -275,7 +281,12 @@ pub inline fn Store.set_gap(edit self, place: Place, gap: Distance) {
   claim @line.has_moved(old @line, rank, distance) and @has_same_values(old self)
 
   proof place_has_item(self, place)
-  if place == @first { @lead = gap } else { @chunk(index_of(place)).set_gap(slot_of(place), gap) }
+  if place == @first {
+    @lead = gap
+  } else {
+    (@chunks.get(index_of(place)) else never).set_gap(slot_of(place), gap)
+  }
+
   @line = proof_only(@line.moved(rank, distance))
 }
 
@@ -287,7 +298,7 @@ pub inline fn Store.shrink_gap(edit self, place: Place, most: Distance) -> Dista
   claim @line.has_moved(old @line, rank, result) and @has_same_values(old self)
 
   proof place_has_item(self, place)
-  edit chunk = @chunk(index_of(place))
+  edit chunk = @chunks.get(index_of(place)) else never
   gap = chunk.gap(slot_of(place))
   taken = min(gap, most)
   chunk.set_gap(slot_of(place), gap - taken)
@@ -303,10 +314,12 @@ pub inline fn Store.push(edit self, start: Distance, length: Length, take value:
   claim @layout.has_raised(old @layout, @layout.count(), 1)
 
   last = @chunks.size() - 1
-  proof chunk_has_items(self, last)
-  @chunk(last).push(@room - start - length, length, value)
+  spec place = @layout.entrance()
+  proof place_has_item(self, place)
+  (@chunks.get(last) else never).push(@room - start - length, length, value)
   @line = proof_only(@line.with_item(@size, start, start + length))
   @layout = proof_only(@layout.raised(last + 1, 1))
+  proof insertion_keeps_items(old self, @chunks, @layout, @line, place)
   @room = start
   @size += 1
 }
@@ -316,20 +329,21 @@ pub fn Store.insert(edit self, gap: Gap, start: Distance, length: Length, take v
   spec rank = (old @layout).rank(gap.place)
   proved require @has_gap(gap) and gap.start <= start and start + length <= gap.end
   proved require @line.front(@size) == 0 and @can_edit(gap.place)
-  proved require @layout.end_of(index_of(gap.place)) < capacity
+  proved require @layout.end_of(chunk_of(gap.place)) < capacity
   claim @has_gained(old self, rank) and @holds(rank, start, start + length, value)
   claim @layout.has_raised(old @layout, index_of(gap.place) + 1, 1)
 
   proof place_has_item(self, gap.place)
   slot = slot_of(gap.place)
   ahead = gap.end - start - length
-  edit chunk = @chunk(index_of(gap.place))
+  edit chunk = @chunks.get(index_of(gap.place)) else never
   if slot == chunk.end { @room = start } else { chunk.set_gap(slot, start - gap.start) }
   if gap.place == 0 { @lead = ahead }
   chunk.insert(slot, if gap.place == 0 { 0 } else { ahead }, length, value)
   @size += 1
   @line = proof_only(@line.with_item(rank, start, start + length))
   @layout = proof_only(@layout.raised(index_of(gap.place) + 1, 1))
+  proof insertion_keeps_items(old self, @chunks, @layout, @line, gap.place)
 }
 
 // Takes an item out, which may leave its chunk empty. Its space and the gaps around it become one.
@@ -347,14 +361,19 @@ pub fn Store.remove(edit self, place: Place) -> T {
     @room = gap
     if place == 0 { @lead = 0 }
   } else {
-    @chunks.at(index_of(behind)).set_gap(slot_of(behind), if place == 0 { 0 } else { gap })
+    (@chunks.get(index_of(behind)) else never).set_gap(
+      slot_of(behind),
+      if place == 0 { 0 } else { gap },
+    )
     if place == 0 { @lead = gap }
   }
 
   @size -= 1
   @line = proof_only(@line.without(rank))
   @layout = proof_only(@layout.raised(index_of(place) + 1, -1))
-  @chunks.at(index_of(place)).remove(slot_of(place))
+  value = (@chunks.get(index_of(place)) else never).remove(slot_of(place))
+  proof removal_keeps_items(old self, @chunks, @layout, @line, place, behind)
+  value
 }
 
 pub inline fn Store.first_length(self) -> Length {
@@ -373,7 +392,7 @@ pub inline fn Store.take_first(edit self) -> T {
 
   proof chunk_has_items(self, 0)
   slot = @first
-  edit chunk = @chunk(0)
+  edit chunk = @chunks.get(0) else never
   @lead += chunk.length(slot) + chunk.gap(slot + 1)
   chunk.set_gap(slot + 1, 0)
   @size -= 1
@@ -388,7 +407,7 @@ pub fn Store.drop_vacant_slots(edit self) {
   claim @layout.has_shifted(old @layout) and @has_same_values(old self)
 
   proof chunk_has_items(self, 0)
-  @chunk(0).shift(@first, 0)
+  (@chunks.get(0) else never).shift(@first, 0)
   @first = 0
   @layout = proof_only(@layout.shifted())
 }
@@ -401,7 +420,8 @@ pub fn Store.split(edit self, index: Size, slot: Size) {
 
   proof chunk_has_items(self, index)
   var chunk = Chunk<T>.empty()
-  chunk.take_from(edit @chunk(index), slot)
+  edit full = @chunks.get(index) else never
+  chunk.take_from(edit full.value, slot)
   @chunks.insert_behind(index, chunk)
   @layout = proof_only(@layout.split(index, slot))
   @marks = proof_only(@marks[..=index] + [mark_in(@chunks, index + 1)] + @marks[index + 1..])
@@ -419,7 +439,7 @@ pub fn Store.join(edit self, index: Size) {
     @chunks.remove_first()
   } else {
     var next = @chunks.remove_behind(index)
-    @chunks.at(index).take_from(edit next.value, 0)
+    (@chunks.get(index) else never).take_from(edit next.value, 0)
   }
 
   @layout = proof_only(@layout.joined(index))

@@ -71,7 +71,7 @@ proof fn removal_is_tracked<T: Owned>(before: Row<T>, after: Row<T>, place: Plac
 
   require before.is_before_removal(after.store, place, next), before.has_marks_but(unsure)
   require before.store.layout.is_packed(), before.store.layout.is_at(behind, rank + 1)
-  require behind == place + 1 or behind == place_of(index_of(place) + 1, 0)
+  require is_next(behind, place)
   require after.store.layout.has_raised(before.store.layout, index_of(place) + 1, -1)
   require after.odometer == before.odometer, after.store.marks == before.store.marks
   require after.gates.has_noted_removal(

@@ -1,0 +1,40 @@
+#!/bin/sh
+# Adds the package to a new program that has its own type of item, and releases that. Nothing in the
+# package may be reported as able to panic, and its proofs have to hold for that type too.
+set -eu
+package=$PWD
+folder=$(mktemp -d)
+trap 'rm -rf "$folder"' EXIT
+cd "$folder"
+stet new user tool empty
+cd user
+rm -f src/*.tests test/*
+stet add "$package" local/lane > ../added 2>&1 || { cat ../added; exit 1; }
+if grep panic ../added; then exit 1; fi
+
+cat > src/main.stet <<'END'
+import local/lane { Lane }
+
+unique type Parcel { name: Text, weight: F64 }
+
+fn main() {
+  var belt = Lane<Parcel>.new(20)
+  for start in [0, 5, 10, 15] { belt.insert(start, 3, Parcel { name: "p{start}", weight: 1.0 }) }
+  for position in [4, 9] { belt.place_gate(position) }
+  belt.remove_gate(4)
+  _ = belt.remove(10)
+  if edit belt.get(1) is some(parcel) { parcel.name = "last" }
+  for item in belt.advance(8, :open) { Console.print("{item.value.name} left") }
+  for item in belt.items() { Console.print("{item.value.name} is on {item.start}..{item.end}") }
+  Console.print("{belt.gaps()} {belt.gates()} {belt.fits(0, 3)} {belt.has_gate(4)}")
+}
+END
+stet check --fix
+stet release
+out/main > ../output
+diff - ../output <<END
+p15 left
+p5 is on 6..9
+last is on 3..6
+[11, 0, 3] [9] true false
+END
