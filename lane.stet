@@ -85,6 +85,7 @@ pub fn Lane.advance(edit self, distance: Distance, exit: Exit) -> List<Departed<
 pub fn Lane.insert(edit self, start: Int, length: Length, take value: T) fails Refusal {
   claim never panics
   claim succeeds == (old self).is_free(start, start + length)
+  claim if fails reason { (old self).is_refused_as(reason, start, start + length) }
   claim if fails { identical(self, old self) }
   claim @length() == (old self).length() and @has_same_gates(old self)
   claim if succeeds {
@@ -116,6 +117,7 @@ pub fn Lane.fits(self, start: Int, length: Length) -> Bool {
 
 fn Lane.gap_for(self, start: Int, length: Length) -> Gap fails Refusal {
   claim succeeds == @is_free(start, start + length)
+  claim if fails reason { @is_refused_as(reason, start, start + length) }
   claim if succeeds {
     @row.store.has_gap(result) and result.start <= start and start + length <= result.end
   }
@@ -168,6 +170,7 @@ fn Lane.gap_ahead_of_item_at(self, position: Int) -> Gap? {
 pub fn Lane.place_gate(edit self, position: Int) fails Refusal {
   claim never panics
   claim succeeds == (0 <= position <= @length())
+  claim if fails reason { reason == :off_lane and identical(self, old self) }
   claim @has_same_items(old self)
   claim every other: Int {
     @is_gate(other) == ((old self).is_gate(other) or (succeeds and other == position))
@@ -197,7 +200,14 @@ pub fn Lane.has_gate(self, position: Int) -> Bool {
 }
 
 // Returns the gates' positions, beginning with the nearest to the exit.
-pub fn Lane.gates(self) -> List<Distance> { @row.gates.list.map(gate => gate.position) }
+pub fn Lane.gates(self) -> List<Distance> {
+  claim every position: Int { result.any(gate => gate == position) == @is_gate(position) }
+  claim every i in 0..result.size {
+    result[i] <= @length() and every ahead in 0..i { result[i] < result[ahead] }
+  }
+
+  @row.gates.list.map(gate => gate.position)
+}
 
 // Returns every item, beginning with the nearest to the exit.
 pub fn Lane.items(self) -> List<Item<T>> {
@@ -211,6 +221,7 @@ pub fn Lane.items(self) -> List<Item<T>> {
 // stretch may reach beyond the lane.
 pub fn Lane.items_in(self, start: Int, end: Int) -> List<Item<T>> {
   claim never panics
+  claim terminates
   claim any first in 0..=@size() { @lists_stretch(result, first, start, end) }
 
   @row.items_in(start, end)

@@ -1,6 +1,21 @@
 // Laws that can't be claims on one of the lane's methods. This file is only here for its proofs.
 import ./lane { Distance, Exit, Lane, items_never_overlap }
 
+// The spec's first two rules, in nothing but what a caller can see.
+pub proof fn listed_items_fit_the_lane(lane: Lane<Int>) {
+  spec items = lane.items()
+  claim every i, item in items {
+    0 <= item.start < item.end <= lane.length()
+      and every ahead in 0..i { item.end <= items[ahead].start }
+  }
+
+  claim items.sum(item => item.end - item.start) + lane.gaps().sum() == lane.length()
+
+  items_never_overlap(lane)
+  prove items.map(item => item.end - item.start)
+    == range_list(0, lane.size()).map(i => lane.end_of(i) - lane.start_of(i))
+}
+
 pub proof fn get_finds_what_covers(lane: Lane<Int>, position: Int) {
   claim (lane.get(position) is none) == lane.is_vacant(position, position + 1)
   claim every i in 0..lane.size() {
@@ -10,6 +25,30 @@ pub proof fn get_finds_what_covers(lane: Lane<Int>, position: Int) {
   }
 
   items_never_overlap(lane)
+}
+
+// The item that covers the position has the new value, and all else is as it was.
+pub fn editing_changes_one_value(start: Lane<Int>, position: Int, value: Int) -> ProofOnly<Bool> {
+  claim result
+
+  var lane = copy start
+  if edit lane.get(position) is some(item) { item = value }
+
+  proof items_never_overlap(start)
+  proof_only(
+    lane.length() == start.length()
+      and lane.size() == start.size()
+      and lane.has_same_gates(start)
+      and every i in 0..start.size() {
+        new_value = if start.overlaps(i, position, position + 1) {
+          value
+        } else {
+          start.value_of(i)
+        }
+
+        lane.holds(i, start.start_of(i), start.end_of(i), new_value)
+      },
+  )
 }
 
 // Either way, the same items leave in the same order, and the rest end up in the same places.

@@ -39,6 +39,16 @@ pub spec fn Lane.is_free(self, start: Int, end: Int) -> Bool {
   0 <= start and end <= @length() and @is_vacant(start, end) and not @has_gate_in(start + 1, end)
 }
 
+// Whether a reason is true of an item on start..end, and no reason that's listed before it is.
+pub spec fn Lane.is_refused_as(self, reason: Refusal, start: Int, end: Int) -> Bool {
+  is_on_lane = 0 <= start and end <= @length()
+  match reason {
+    :off_lane => not is_on_lane
+    :occupied => is_on_lane and not @is_vacant(start, end)
+    :across_gate => is_on_lane and @is_vacant(start, end) and @has_gate_in(start + 1, end)
+  }
+}
+
 // Whether a list has exactly the items that overlap start..end, in order from item `first`.
 pub spec fn Lane.lists_stretch(self, items: [Item<T>], first: Int, start: Int, end: Int) -> Bool {
   first + items.size <= @size()

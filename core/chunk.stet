@@ -15,9 +15,11 @@ const longest = Int.max_value()
 pub type Distance = Int where it >= 0
 pub type Length = Int where it >= 1
 
+type Wide = [Distance; 2 * capacity]
+
 pub type Chunk<T: Owned> {
   // Replaces `narrow`, with the same layout, from when a number doesn't fit in a byte.
-  wide: Box<[Distance; 2 * capacity]>? = none,
+  wide: Box<Wide>? = none,
 
   // The slot after the last item's.
   pub readonly end: u8 = 0,
@@ -56,12 +58,7 @@ pub inline fn Chunk.length(self, slot: Size) -> Length {
 
 pub inline fn Chunk.set_gap(edit self, slot: Size, gap: Distance) {
   proved require slot < capacity
-  claim @end == old @end and @has_queued_mark == old @has_queued_mark
-  claim every s in 0..capacity {
-    @gap_in(s) == (if s == slot { gap } else { (old self).gap_in(s) })
-      and @length_in(s) == (old self).length_in(s)
-      and identical(@value_in(s), (old self).value_in(s))
-  }
+  claim @has_new_gap(old self, slot, gap)
 
   @set_number(2 * slot, gap)
 }
@@ -96,7 +93,7 @@ fn Chunk.set_wide_number(edit self, index: Int, number: Distance) {
   require 0 <= index < 2 * capacity
 
   if @wide is none {
-    var wide: Box<[Distance; 2 * capacity]> = Box.of([0; 2 * capacity])
+    var wide: Box<Wide> = Box.of([0; 2 * capacity])
     for at in 0..2 * capacity {
       invariant every i in 0..at { wide[i] == @narrow[i] }
 
@@ -153,8 +150,7 @@ inline fn Chunk.fill(edit self, slot: Size, gap: Distance, length: Length, take 
 
 pub inline fn Chunk.push(edit self, gap: Distance, length: Length, take value: T) {
   proved require @end < capacity
-  claim @end == old @end + 1 and @has_queued_mark == old @has_queued_mark
-  claim @keeps(old self, 0, old @end, 0) and @holds(old @end, gap, length, value)
+  claim @has_gained(old self, old @end) and @holds(old @end, gap, length, value)
 
   @fill(@end, gap, length, value)
   @end += 1
@@ -162,9 +158,7 @@ pub inline fn Chunk.push(edit self, gap: Distance, length: Length, take value: T
 
 pub fn Chunk.insert(edit self, slot: Size, gap: Distance, length: Length, take value: T) {
   proved require slot <= @end < capacity
-  claim @end == old @end + 1 and @has_queued_mark == old @has_queued_mark
-  claim @keeps(old self, 0, slot, 0) and @keeps(old self, slot + 1, @end, -1)
-  claim @holds(slot, gap, length, value)
+  claim @has_gained(old self, slot) and @holds(slot, gap, length, value)
 
   @shift(slot, slot + 1)
   @fill(slot, gap, length, value)
@@ -184,9 +178,7 @@ pub inline fn Chunk.vacate(edit self, slot: Size) -> T {
 
 pub fn Chunk.remove(edit self, slot: Size) -> T {
   proved require slot < @end and @value_in(slot) is not none
-  claim @end == old @end - 1 and @has_queued_mark == old @has_queued_mark
-  claim @keeps(old self, 0, slot, 0) and @keeps(old self, slot, @end, 1)
-  claim identical((old self).value_in(slot), some(result))
+  claim @has_lost(old self, slot) and identical((old self).value_in(slot), some(result))
 
   value = @vacate(slot)
   @shift(slot + 1, slot)
@@ -340,26 +332,24 @@ fn Chunk.find_wide(self, depth: Length) -> Found {
 
 // The terms that a chunk's claims are written in.
 
-spec fn Chunk.number_at(self, index: Int) -> Int {
+spec fn Chunk.number_at(self, index: Int) -> Int { number_in(@wide, @narrow, index) }
+
+spec fn number_in(wide: Box<Wide>?, narrow: [u8; 2 * capacity], index: Int) -> Int {
   if not 0 <= index < 2 * capacity { return 0 }
-  if @wide is some(wide) { wide[index] } else { @narrow[index] }
+  if wide is some(numbers) { numbers[index] } else { narrow[index] }
 }
 
-pub spec fn Chunk.gap_in(self, slot: Int) -> Int {
+// This isn't given the whole chunk, so that changing a value plainly leaves its answer alone.
+spec fn slot_number(wide: Box<Wide>?, narrow: [u8; 2 * capacity], slot: Int, part: Int) -> Int {
   opaque
 
   claim result >= 0
 
-  @number_at(2 * slot)
+  number_in(wide, narrow, 2 * slot + part)
 }
 
-pub spec fn Chunk.length_in(self, slot: Int) -> Int {
-  opaque
-
-  claim result >= 0
-
-  @number_at(2 * slot + 1)
-}
+pub spec fn Chunk.gap_in(self, slot: Int) -> Int { slot_number(@wide, @narrow, slot, 0) }
+pub spec fn Chunk.length_in(self, slot: Int) -> Int { slot_number(@wide, @narrow, slot, 1) }
 
 pub spec fn Chunk.value_in(self, slot: Int) -> T? {
   if 0 <= slot < capacity { @values[slot] } else { none }
@@ -367,6 +357,28 @@ pub spec fn Chunk.value_in(self, slot: Int) -> T? {
 
 pub spec fn Chunk.holds(self, slot: Int, gap: Int, length: Int, value: T) -> Bool {
   @gap_in(slot) == gap and @length_in(slot) == length and identical(@value_in(slot), some(value))
+}
+
+pub spec fn Chunk.has_new_gap(self, before: Chunk<T>, slot: Int, gap: Int) -> Bool {
+  @end == before.end and @has_queued_mark == before.has_queued_mark and every s in 0..capacity {
+    @gap_in(s) == (if s == slot { gap } else { before.gap_in(s) })
+      and @length_in(s) == before.length_in(s)
+      and identical(@value_in(s), before.value_in(s))
+  }
+}
+
+pub spec fn Chunk.has_gained(self, before: Chunk<T>, slot: Int) -> Bool {
+  @end == before.end + 1
+    and @has_queued_mark == before.has_queued_mark
+    and @keeps(before, 0, slot, 0)
+    and @keeps(before, slot + 1, @end, -1)
+}
+
+pub spec fn Chunk.has_lost(self, before: Chunk<T>, slot: Int) -> Bool {
+  @end == before.end - 1
+    and @has_queued_mark == before.has_queued_mark
+    and @keeps(before, 0, slot, 0)
+    and @keeps(before, slot, @end, 1)
 }
 
 // Whether the slots first..end hold what another chunk's do, where they're `offset` higher.

@@ -1,7 +1,7 @@
 // A row's chunks, beginning with the nearest to the exit. There's always at least one, and each of
 // the others has a mark to search by.
 
-import ./chunk { Chunk }
+import ./chunk { Chunk, Distance, Length, capacity }
 
 pub type Chunks<T: Owned> {
   // Items leave from this one, so it's kept a step closer than the rest.
@@ -42,6 +42,43 @@ pub inline fn Chunks.get(self, index: Size) -> edit Box<Chunk<T>>? {
   if index == 0 { return @first }
   edit entry = try @entries.get(@unused + index)
   entry.chunk
+}
+
+pub inline fn Chunks.set_gap(edit self, index: Size, slot: Size, gap: Distance) {
+  proved require index < @count() and slot < capacity
+  claim @has_only_changed(old self, index)
+    and @chunk(index).has_new_gap((old self).chunk(index), slot, gap)
+
+  edit chunk = @get(index) else never
+  chunk.set_gap(slot, gap)
+}
+
+pub inline fn Chunks.insert_item(
+  edit self,
+  index: Size,
+  slot: Size,
+  gap: Distance,
+  length: Length,
+  take value: T,
+) {
+  proved require index < @count() and slot <= @chunk(index).end < capacity
+  claim @has_only_changed(old self, index)
+    and @chunk(index).has_gained((old self).chunk(index), slot)
+  claim @chunk(index).holds(slot, gap, length, value)
+
+  edit chunk = @get(index) else never
+  chunk.insert(slot, gap, length, value)
+}
+
+pub inline fn Chunks.remove_item(edit self, index: Size, slot: Size) -> T {
+  proved require index < @count()
+    and slot < @chunk(index).end
+    and @chunk(index).value_in(slot) is not none
+  claim @has_only_changed(old self, index) and @chunk(index).has_lost((old self).chunk(index), slot)
+  claim identical((old self).chunk(index).value_in(slot), some(result))
+
+  edit chunk = @get(index) else never
+  chunk.remove(slot)
 }
 
 // Adds a chunk behind another. The caller has to set its mark.
@@ -124,5 +161,12 @@ pub spec fn Chunks.mark_of(self, index: Int) -> Int {
 pub spec fn Chunks.keeps(self, before: Chunks<T>, first: Int, end: Int, offset: Int) -> Bool {
   every c in first..end {
     identical(@chunk(c), before.chunk(c + offset)) and @mark_of(c) == before.mark_of(c + offset)
+  }
+}
+
+// Whether the marks, and all the chunks but one, are as they were before.
+pub spec fn Chunks.has_only_changed(self, before: Chunks<T>, index: Int) -> Bool {
+  @count() == before.count() and every c in 0..@count() {
+    @mark_of(c) == before.mark_of(c) and (c == index or identical(@chunk(c), before.chunk(c)))
   }
 }

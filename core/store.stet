@@ -281,11 +281,7 @@ pub inline fn Store.set_gap(edit self, place: Place, gap: Distance) {
   claim @line.has_moved(old @line, rank, distance) and @has_same_values(old self)
 
   proof place_has_item(self, place)
-  if place == @first {
-    @lead = gap
-  } else {
-    (@chunks.get(index_of(place)) else never).set_gap(slot_of(place), gap)
-  }
+  if place == @first { @lead = gap } else { @chunks.set_gap(index_of(place), slot_of(place), gap) }
 
   @line = proof_only(@line.moved(rank, distance))
 }
@@ -316,7 +312,8 @@ pub inline fn Store.push(edit self, start: Distance, length: Length, take value:
   last = @chunks.size() - 1
   spec place = @layout.entrance()
   proof place_has_item(self, place)
-  (@chunks.get(last) else never).push(@room - start - length, length, value)
+  edit chunk = @chunks.get(last) else never
+  chunk.push(@room - start - length, length, value)
   @line = proof_only(@line.with_item(@size, start, start + length))
   @layout = proof_only(@layout.raised(last + 1, 1))
   proof insertion_keeps_items(old self, @chunks, @layout, @line, place)
@@ -334,15 +331,19 @@ pub fn Store.insert(edit self, gap: Gap, start: Distance, length: Length, take v
   claim @layout.has_raised(old @layout, index_of(gap.place) + 1, 1)
 
   proof place_has_item(self, gap.place)
-  slot = slot_of(gap.place)
+  (index, slot) = (index_of(gap.place), slot_of(gap.place))
   ahead = gap.end - start - length
-  edit chunk = @chunks.get(index_of(gap.place)) else never
-  if slot == chunk.end { @room = start } else { chunk.set_gap(slot, start - gap.start) }
+  if slot == @end_of(index) {
+    @room = start
+  } else {
+    @chunks.set_gap(index, slot, start - gap.start)
+  }
+
   if gap.place == 0 { @lead = ahead }
-  chunk.insert(slot, if gap.place == 0 { 0 } else { ahead }, length, value)
+  @chunks.insert_item(index, slot, if gap.place == 0 { 0 } else { ahead }, length, value)
   @size += 1
   @line = proof_only(@line.with_item(rank, start, start + length))
-  @layout = proof_only(@layout.raised(index_of(gap.place) + 1, 1))
+  @layout = proof_only(@layout.raised(index + 1, 1))
   proof insertion_keeps_items(old self, @chunks, @layout, @line, gap.place)
 }
 
@@ -361,17 +362,14 @@ pub fn Store.remove(edit self, place: Place) -> T {
     @room = gap
     if place == 0 { @lead = 0 }
   } else {
-    (@chunks.get(index_of(behind)) else never).set_gap(
-      slot_of(behind),
-      if place == 0 { 0 } else { gap },
-    )
+    @chunks.set_gap(index_of(behind), slot_of(behind), if place == 0 { 0 } else { gap })
     if place == 0 { @lead = gap }
   }
 
   @size -= 1
   @line = proof_only(@line.without(rank))
   @layout = proof_only(@layout.raised(index_of(place) + 1, -1))
-  value = (@chunks.get(index_of(place)) else never).remove(slot_of(place))
+  value = @chunks.remove_item(index_of(place), slot_of(place))
   proof removal_keeps_items(old self, @chunks, @layout, @line, place, behind)
   value
 }
@@ -407,7 +405,8 @@ pub fn Store.drop_vacant_slots(edit self) {
   claim @layout.has_shifted(old @layout) and @has_same_values(old self)
 
   proof chunk_has_items(self, 0)
-  (@chunks.get(0) else never).shift(@first, 0)
+  edit chunk = @chunks.get(0) else never
+  chunk.shift(@first, 0)
   @first = 0
   @layout = proof_only(@layout.shifted())
 }
@@ -439,7 +438,8 @@ pub fn Store.join(edit self, index: Size) {
     @chunks.remove_first()
   } else {
     var next = @chunks.remove_behind(index)
-    (@chunks.get(index) else never).take_from(edit next.value, 0)
+    edit chunk = @chunks.get(index) else never
+    chunk.take_from(edit next.value, 0)
   }
 
   @layout = proof_only(@layout.joined(index))
