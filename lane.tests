@@ -279,6 +279,20 @@ test "a queue isn't read again when items are picked out of it, or put in at its
   expect lane.size() == count and is_consistent(lane.row)
 }
 
+// Merging at once would rewrite half the marks for each removal, and never merging would leave more
+// and more queues for each advance to visit.
+test "two long queues that touch are merged, but only after a while" {
+  count = 5000
+  var lane = packed_lane(count)
+  lane.place_gate(5 * count)
+  _ = lane.advance(1, :open)
+  _ = lane.remove(5 * count / 2)
+  for _ in 0..10 { _ = lane.advance(1, :open) }
+  expect queue_count(lane.row) == 2
+  for _ in 0..30 { _ = lane.advance(1, :open) }
+  expect queue_count(lane.row) == 1 and is_consistent(lane.row)
+}
+
 test "the items that a gate lets go aren't each remembered as a queue" {
   var lane = packed_lane(2000)
   for tick in 0..5000 {

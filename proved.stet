@@ -2,18 +2,24 @@
 import ./lane { Distance, Exit, Lane, items_never_overlap }
 
 // The spec's first two rules, in nothing but what a caller can see.
-pub proof fn listed_items_fit_the_lane(lane: Lane<Int>) {
-  spec items = lane.items()
-  claim every i, item in items {
-    0 <= item.start < item.end <= lane.length()
-      and every ahead in 0..i { item.end <= items[ahead].start }
-  }
+pub fn listed_items_fit_the_lane(lane: Lane<Int>) -> ProofOnly<Bool> {
+  claim result
 
-  claim items.sum(item => item.end - item.start) + lane.gaps().sum() == lane.length()
+  items = lane.items()
+  gaps = lane.gaps()
 
-  items_never_overlap(lane)
+  proof items_never_overlap(lane)
   prove items.map(item => item.end - item.start)
     == range_list(0, lane.size()).map(i => lane.end_of(i) - lane.start_of(i))
+
+  proof_only(
+    items.sum(item => item.end - item.start) + gaps.sum() == lane.length()
+      and every i,
+    item in items {
+      0 <= item.start < item.end <= lane.length()
+        and every ahead in 0..i { item.end <= items[ahead].start }
+    },
+  )
 }
 
 pub proof fn get_finds_what_covers(lane: Lane<Int>, position: Int) {
