@@ -8,7 +8,6 @@ pub fn listed_items_fit_the_lane(lane: Lane<Int>) -> ProofOnly<Bool> {
   items = lane.items()
   gaps = lane.gaps()
 
-  proof items_never_overlap(lane)
   prove items.map(item => item.end - item.start)
     == range_list(0, lane.size()).map(i => lane.end_of(i) - lane.start_of(i))
 
@@ -29,8 +28,6 @@ pub proof fn get_finds_what_covers(lane: Lane<Int>, position: Int) {
       lane.get(position) is some(value) and lane.holds(i, lane.start_of(i), lane.end_of(i), value)
     }
   }
-
-  items_never_overlap(lane)
 }
 
 // The item that covers the position has the new value, and all else is as it was.
@@ -105,8 +102,6 @@ proof fn advances_add_up(
   early = start.size() - halfway.size()
   late = halfway.size() - end.size()
   blocked_items_stay(start, halfway, end, a, b, exit, halfway.size())
-  items_never_overlap(start)
-  items_never_overlap(halfway)
   items_never_overlap(end)
   prove every i in 0..halfway.size() {
     if exit == :open {
@@ -186,8 +181,6 @@ proof fn fronts_agree(
   if count > 0 {
     last = count - 1
     fronts_agree(start, one, other, distance, exit, last)
-    items_never_overlap(one)
-    items_never_overlap(other)
     prove one.limit_of(last) == other.limit_of(last)
   }
 }

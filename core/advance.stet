@@ -44,6 +44,7 @@ fn Row.depart_rest(
   claim @has_let_go(before, departed, distance) and not @would_leave(0, distance)
 
   while @is_first_leaving(distance) {
+    // The rest of the row stays where it is while the items leave.
     invariant @has_let_go(before, departed, distance)
     decreases @store.size
 
@@ -270,9 +271,6 @@ inline fn Row.hold_back_head(
   } else {
     end = @hold_back_item(head, shortfall, shortfall, distance)
     @queues.add(number, Queue { start: head, end, lag: shortfall })
-    prove @queues.list[number].describes(@store.layout, @store.line) and @gates.spares(head, end)
-    prove @has_sound_queues()
-    proof item_is_held_back(old self, self, head, end, shortfall, shortfall, distance)
   }
 
   number
@@ -359,7 +357,6 @@ fn Row.reset_odometer(edit self) {
   claim @is_valid() and @odometer == 0 and @store.has_same_values(old @store)
 
   for index in 1..@store.chunk_count() {
-    invariant @store.has_same_values(old @store)
     invariant every c in 1..@store.layout.count() {
       was = old @store.marks[c]
       @store.marks[c] == if c < index { Mark { ..was, number: @store.top_of(c) } } else { was }

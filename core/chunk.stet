@@ -94,11 +94,7 @@ fn Chunk.set_wide_number(edit self, index: Int, number: Distance) {
 
   if @wide is none {
     var wide: Box<Wide> = Box.of([0; 2 * capacity])
-    for at in 0..2 * capacity {
-      invariant every i in 0..at { wide[i] == @narrow[i] }
-
-      wide[at] = @narrow[at]
-    }
+    for at in 0..2 * capacity { wide[at] = @narrow[at] }
 
     @wide = wide
   }
@@ -131,7 +127,6 @@ pub fn Chunk.shift(edit self, from: Size, to: Size) {
   } else {
     for i in reverse 0..count {
       invariant every s in 0..from + i { identical(@values[s], old @values[s]) }
-      invariant every s in to + i..to + count { identical(@values[s], old @values[s + from - to]) }
 
       @values[to + i] = @values[from + i].take()
     }
@@ -200,8 +195,6 @@ pub fn Chunk.take_from(edit self, edit other: Chunk<T>, first_slot: Size) {
 
   for slot in first_slot..other.end {
     invariant @end == old @end + slot - first_slot
-    invariant @keeps(old self, 0, old @end, 0) and other.keeps(old other, 0, first_slot, 0)
-    invariant @keeps(old other, old @end, @end, first_slot - old @end)
     invariant other.keeps(old other, slot, other.end, 0)
 
     @push(other.gap(slot), other.length(slot), other.vacate(slot))
@@ -219,7 +212,6 @@ pub fn Chunk.span(self, end: Size) -> Distance {
   for slot in 0..end {
     invariant total == @depth_of(slot)
 
-    proof depth_grows(self, slot + 1, end)
     total += @gap(slot) + @number(2 * slot + 1)
   }
 
@@ -232,7 +224,6 @@ pub inline fn Chunk.find(self, depth: Length) -> Found {
   claim @is_found(result, depth) and result.slot < @end
 
   found = if @wide is none { @find_narrow(depth) } else { @find_wide(depth) }
-  proof if found.slot >= @end { depth_grows(self, @end, found.slot) }
   found
 }
 
@@ -244,10 +235,8 @@ inline fn Chunk.find_narrow(self, depth: Length) -> Found {
   var slot = 0, passed = 0
   loop {
     invariant 0 <= slot <= capacity and slot % 4 == 0 and passed == @depth_of(slot) < depth
-    invariant passed <= 510 * slot
     decreases capacity - slot
 
-    proof if slot >= @end { depth_grows(self, @end, slot) }
     word = @narrow.load_le64(2 * slot)
     proof word_has_items(self, slot)
     total = Int(rears_in(word) >> 48)
@@ -298,18 +287,6 @@ inline fn count_below(rears: u64, depth: Length) -> Size {
     has_bit(deep_enough, 16 * k + 15) == (depth <= quarter(rears, k))
   } by bits
 
-  prove deep_enough & ~high_bits == 0 and deep_enough != 0
-  prove deep_enough.trailing_zeros()
-    == (if has_bit(deep_enough, 15) {
-      15
-    } else if has_bit(deep_enough, 31) {
-      31
-    } else if has_bit(deep_enough, 47) {
-      47
-    } else {
-      63
-    }) by bits
-
   deep_enough.trailing_zeros() / 16
 }
 
@@ -322,7 +299,6 @@ fn Chunk.find_wide(self, depth: Length) -> Found {
     invariant 0 <= slot < @end and passed == @depth_of(slot) < depth
     decreases capacity - slot
 
-    proof depth_grows(self, slot + 1, @end)
     front = passed + @gap(slot)
     passed = front + @number(2 * slot + 1)
     if passed >= depth { return Found { slot, depth: front } }
@@ -439,11 +415,4 @@ proof fn word_has_items<T: Owned>(chunk: Chunk<T>, slot: Int) {
   claim chunk.is_in_word(word, slot, 0) and chunk.is_in_word(word, slot, 1)
   claim chunk.is_in_word(word, slot, 2) and chunk.is_in_word(word, slot, 3)
   claim chunk.is_in_word(word, slot, 4)
-
-  loaded_word_has_bytes(chunk.narrow, 2 * slot)
-}
-
-proof fn depth_grows<T: Owned>(chunk: Chunk<T>, slot: Int, later: Int) {
-  require slot <= later
-  claim chunk.depth_of(slot) <= chunk.depth_of(later)
 }

@@ -141,8 +141,6 @@ proof fn place_has_item<T: Owned>(store: Store<T>, place: Place) {
     is_item(chunk, slot_of(place), store.line, rank)
       and identical(store.value_of(rank), chunk.value_in(slot_of(place)))
   }
-
-  slot_has_item(store, index_of(place), slot_of(place))
 }
 
 // Adding up a chunk's gaps and lengths gives its items' positions.
@@ -156,10 +154,7 @@ proof fn depths_match<T: Owned>(store: Store<T>, index: Int, slot: Int) {
 
   decreases slot
 
-  if slot > 0 {
-    depths_match(store, index, slot - 1)
-    slot_has_item(store, index, slot - 1)
-  }
+  if slot > 0 { depths_match(store, index, slot - 1) }
 }
 
 // Whether a slot holds the item that was in another. It may have been given a new gap.
@@ -222,20 +217,7 @@ proof fn insertion_keeps_items<T: Owned>(
     c == index or is_part(chunks.chunk(c), layout, line, c)
   } by {
     chunk_has_items(before, c)
-    prove c <= index or before.layout.base(c) > rank
   }
-
-  prove every i in 0..line.size() {
-    i == rank
-      or identical(value_in(chunks, layout, i), before.value_of(if i < rank { i } else { i - 1 }))
-  } by {
-    c = layout.index_for(i)
-    s = i - layout.base(c)
-    slot_has_item(before, c, if c == index and s > slot { s - 1 } else { s })
-    unfold value_in(chunks, layout, i)
-  }
-
-  prove layout.index_for(rank) == index
 }
 
 proof fn removal_keeps_items<T: Owned>(

@@ -66,7 +66,6 @@ fn Row.drop_vacant_slots(edit self) {
 
   count = @store.first
   @queues.drop_departed(count)
-  prove @has_sound_queues()
   @store.drop_vacant_slots()
   proof shift_keeps_ranks(old @store.layout, @store.layout, count)
   @follow(:shifted(count), proof_only(old @store.layout))
@@ -135,13 +134,6 @@ inline fn Row.follow(edit self, move: Move, before: ProofOnly<Layout>) {
 
   @gates.follow(move)
   @queues.follow(move)
-  prove every c in 1..@store.layout.count() {
-    every d in 1..before.count() {
-      if @store.layout.base(c) == before.base(d) { @queues.lag_of(c) == (old @queues).lag_of(d) }
-    }
-  } by {
-    same_cover_has_same_lag(old @queues, @queues, d, c)
-  }
 }
 
 // An item that was taken off the lane, and where it stood.
@@ -208,7 +200,6 @@ inline fn Row.take_out(edit self, gap: Gap) -> T {
   value = @store.remove(place)
   next = if index_of(behind) == index_of(place) { place } else { behind }
   proof removal_lowers_ranks(before.store.layout, @store.layout, place, behind)
-  proof queues_can_follow_removal(before, @store, place, next)
   @gates.note_removed(place, gap.start, next, next_front)
   @queues.follow(:removed(place, next))
   proof removal_is_tracked(before, self, place, behind)

@@ -118,7 +118,6 @@ pub inline fn Gates.note_inserted(edit self, place: Place, front: Distance) {
   // The gates that the item is past now have one more item before their own.
   spec noted = @list
   for number in count..@list.size {
-    invariant @list.size == noted.size
     invariant every n, gate in @list {
       gate.position == noted[n].position
         and gate.head_front == noted[n].head_front

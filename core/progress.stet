@@ -282,7 +282,6 @@ proof fn section_is_carried<T: Owned>(
   claim after.has_carried_to(line, end, moved, distance)
 
   heads_are_in_order(gates, before.store.layout, line)
-  prove after.gates.is_gate(after.gates.list[number].position)
   prove every i in 0..head { after.has_carried_item(line, i, distance) } by {
     prove before.has_carried_item(line, i, distance)
   }

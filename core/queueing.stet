@@ -17,6 +17,8 @@ fn Row.part_queue(edit self, place: Place) {
   queue = @queues.list[number]
   @queues.replace(number, Queue { ..queue, end: place })
   @queues.add(number + 1, Queue { start: place, end: queue.end, lag: queue.lag })
+
+  // Both halves keep the lag, which is why parting a queue rewrites no marks.
   prove every c in 1..@store.layout.count() { @queues.lag_of(c) == (old @queues).lag_of(c) }
   @forget_if_short(number + 1)
   @forget_if_short(number)
@@ -65,7 +67,6 @@ fn Row.rebase_marks(edit self, queue: Queue, lag: Distance?) {
   }
 
   for index in index_of(queue.start) + 1..index_of(queue.end) + 1 {
-    invariant @store.has_same_values(old @store)
     invariant every c in 1..@store.layout.count() {
       was = old @store.marks[c]
       @store.marks[c]

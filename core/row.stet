@@ -101,7 +101,7 @@ fn Row.search_exactly(self, end: Size, position: Distance) -> Size {
 
   var index = 0, count = end
   while count > 1 {
-    invariant 0 <= index and 1 <= count and index + count <= end
+    // The answer is in index..index + count.
     invariant index == 0 or position < @store.top_of(index)
     invariant @store.top_of(index + count) <= position
 

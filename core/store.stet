@@ -76,7 +76,6 @@ pub inline fn Store.end_of(self, index: Size) -> Size {
   proved require index < @layout.count()
   claim result == @layout.end_of(index)
 
-  proof chunk_has_items(self, index)
   @chunk(index).end
 }
 
@@ -107,7 +106,6 @@ pub inline fn Store.length_at(self, place: Place) -> Length {
   proved require @layout.has_item(place)
   claim result == @line.length_of(@layout.rank(place))
 
-  proof place_has_item(self, place)
   @chunk(index_of(place)).length(slot_of(place))
 }
 
@@ -115,7 +113,6 @@ pub inline fn Store.gap_at(self, place: Place) -> Distance {
   proved require @layout.has(place) and @layout.rank(place) >= 0 and @layout.is_packed()
   claim result == @line.gap(@layout.rank(place))
 
-  proof place_has_item(self, place)
   if slot_of(place) == @end_of(index_of(place)) { return @room }
   if place == @first { @lead } else { @chunk(index_of(place)).gap(slot_of(place)) }
 }
@@ -164,7 +161,6 @@ pub inline fn Store.find(self, index: Size, top: Distance, position: Distance) -
   proof chunk_has_items(self, index)
   found = @chunk(index).find(max(top - position, 1))
   proof depths_match(self, index, found.slot)
-  proof depths_match(self, index, found.slot + 1)
   Spot { index, slot: found.slot, front: top - found.depth }
 }
 
@@ -173,7 +169,6 @@ pub inline fn Store.gap_ahead_of(self, spot: Spot) -> Gap {
   claim @has_gap(result) and @layout.rank(result.place) == @rank_of(spot)
 
   place = place_of(spot.index, spot.slot)
-  proof place_has_item(self, place)
   gap = if place == @first { @lead } else { @chunk(spot.index).gap(spot.slot) }
   Gap { place, start: spot.front, end: spot.front + gap }
 }
@@ -378,7 +373,6 @@ pub inline fn Store.first_length(self) -> Length {
   proved require @size > 0 and @layout.is_packed()
   claim result == @line.length_of(0)
 
-  proof slot_has_item(self, 0, @first)
   @chunk(0).length(@first)
 }
 

@@ -18,8 +18,6 @@ proof fn queues_can_follow_insertion<T: Owned>(before: Row<T>, after: Store<T>, 
   require before.is_before_insertion(after, place)
   claim every queue in before.queues.list { not queue.start < place < queue.end }
   claim before.queues.can_follow(:inserted(place))
-
-  insertion_raises_ranks(before.store.layout, after.layout, place)
 }
 
 proof fn insertion_is_tracked<T: Owned>(before: Row<T>, after: Row<T>, place: Place) {
@@ -52,16 +50,6 @@ spec fn Row.is_before_removal(self, after: Store<T>, place: Place, next: Place) 
     and (every queue in @queues.list { not queue.start <= place < queue.end })
     and after.line.has_lost(@store.line, @store.layout.rank(place), 1)
     and after.layout.has_lost(@store.layout, place, next)
-}
-
-proof fn queues_can_follow_removal<T: Owned>(
-  before: Row<T>,
-  after: Store<T>,
-  place: Place,
-  next: Place,
-) {
-  require before.is_before_removal(after, place, next)
-  claim before.queues.can_follow(:removed(place, next))
 }
 
 proof fn removal_is_tracked<T: Owned>(before: Row<T>, after: Row<T>, place: Place, behind: Place) {
@@ -110,5 +98,4 @@ proof fn departure_is_tracked<T: Owned>(before: Row<T>, after: Row<T>) {
 
   departure_lowers_ranks(before.store.layout, after.store.layout)
   prove after.gates.describes(after.store.layout, after.store.line)
-  prove after.has_sound_queues()
 }
