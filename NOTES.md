@@ -12,7 +12,7 @@
 4. An insertion succeeds exactly where the whole item fits, and moves nothing else.
 5. No item's front passes a gate or a closed exit.
 6. Every item moves the whole distance, unless something blocks it.
-7. Advancing doesn't keep visiting the items that just ride along or stand in a queue.
+7. Advancing doesn't keep visiting the items that just ride along or stand in a queue, even while a gate lets that queue go one item at a time.
 
 ## Other rules
 - A gate can be anywhere from 0 to the lane's length. One at the length holds items even when the exit is open.

@@ -1,7 +1,7 @@
 // Laws that can't be claims on one of the lane's methods. This file is only here for its proofs.
 import ./lane { Distance, Exit, Lane, items_never_overlap }
 
-// The spec's first two rules, in nothing but what a caller can see.
+// No items overlap, and lengths plus gaps are the lane's length, in just what a caller can see.
 pub fn listed_items_fit_the_lane(lane: Lane<Int>) -> ProofOnly<Bool> {
   claim result
 
