@@ -302,6 +302,23 @@ test "the items that a gate lets go aren't each remembered as a queue" {
   }
 }
 
+// Each queue is renumbered whenever a chunk of items has left, so thousands make advancing slow.
+test "the pairs that a station has worked on aren't each remembered as a queue" {
+  var lane = Lane<Int>.new(10_000)
+  for id in 0..1000 {
+    for start in [1, 0] { lane.insert(start, 1, id) }
+    lane.place_gate(2)
+    _ = lane.advance(1, :open)
+    _ = lane.remove(1)
+    lane.insert(1, 1, id)
+    lane.remove_gate(2)
+    _ = lane.advance(4, :open)
+  }
+
+  expect lane.size() == 2000 and is_consistent(lane.row)
+  expect queue_count(lane.row) <= 50
+}
+
 // Makes one call at random, on a lane that's large enough to have several chunks.
 fn disturb(edit lane: Lane<Int>, id: Int, edit rng: Rng) {
   position = rng.below(lane.length())
