@@ -319,6 +319,46 @@ test "the pairs that a station has worked on aren't each remembered as a queue" 
   expect queue_count(lane.row) <= 50
 }
 
+// What a station can do while its gate is down. A number is how far behind the gate it does that.
+type Reach = Int where 1 <= it <= 4
+type Task = pick(Reach) | put(Reach) | put_back(Reach) | flick_gate(Reach) | wait
+type Routine = List<Task> where it.size <= 4
+type Batch = Int where 1 <= it <= 6
+
+test "whatever a station does, the queues stay far fewer than the items that ride on" (
+  routine: Routine,
+  batch: Batch,
+) {
+  gate = 10
+  var lane = Lane<Int>.new(10_000)
+  for id in 0..200 {
+    for start in reverse 0..batch { lane.insert(start, 1, id) }
+    lane.place_gate(gate)
+    _ = lane.advance(gate, :open)
+    for task in routine {
+      match task {
+        :pick(reach) => _ = lane.remove(gate - reach)
+        :put(reach) => if lane.fits(gate - reach, 1) { lane.insert(gate - reach, 1, id) }
+        :put_back(reach) => if lane.remove(gate - reach) is some(item) {
+          lane.insert(item.start, 1, item.value)
+        }
+        :flick_gate(reach) => {
+          lane.place_gate(gate - reach)
+          _ = lane.advance(1, :open)
+          lane.remove_gate(gate - reach)
+        }
+        :wait => _ = lane.advance(1, :open)
+      }
+    }
+
+    lane.remove_gate(gate)
+    _ = lane.advance(gate, :open)
+    expect queue_count(lane.row) <= 3 + lane.size() / 20
+  }
+
+  expect is_consistent(lane.row)
+}
+
 // Makes one call at random, on a lane that's large enough to have several chunks.
 fn disturb(edit lane: Lane<Int>, id: Int, edit rng: Rng) {
   position = rng.below(lane.length())

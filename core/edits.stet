@@ -251,6 +251,7 @@ pub fn Row.remove_gate(edit self, position: Int) -> Bool {
     and identical(@store.line, old @store.line)
     and @store.has_same_values(old @store)
   claim result == (old @gates).is_gate(position)
+  claim if result { @has_few_queues() }
   claim every other: Int {
     @gates.is_gate(other) == (other != position and (old @gates).is_gate(other))
   }

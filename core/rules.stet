@@ -53,6 +53,11 @@ spec fn Row.has_marks_but(self, index: Int) -> Bool {
   every c in 1..@store.layout.count() { c == index or @has_mark(c, @store.top_of(c)) }
 }
 
+// Whether there's at most one queue for each gate, the exit and each chunk.
+pub spec fn Row.has_few_queues(self) -> Bool {
+  @queues.list.size <= @gates.list.size + 1 + @store.layout.count()
+}
+
 // Whether the items and the gates stand as they did, wherever they're now stored.
 pub spec fn Row.stands_as(self, before: Row<T>) -> Bool {
   identical(@store.line, before.store.line)
