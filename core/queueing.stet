@@ -27,11 +27,33 @@ fn Row.part_queue(edit self, place: Place) {
 fn Row.forget_if_short(edit self, number: Size) {
   proved require @is_valid() and number < @queues.list.size
   claim @is_valid() and @store.has_same_values(old @store)
-  claim @queues.list == old @queues.list or @queues.list == (old @queues.list).without(number)
+  claim if (old @queues.list)[number].mark_count() >= marks_worth_keeping {
+    @queues.list == old @queues.list
+  } else {
+    @queues.list == (old @queues.list).without(number)
+  }
 
   if @queues.list[number].mark_count() >= marks_worth_keeping { return }
   @rebase_marks(@queues.list[number], none)
   @queues.remove(number)
+}
+
+// Edits can leave a short queue behind a gate's first item, or wear a long one down. Those aren't
+// forgotten when they're released, so they're all cleared out once there are too many.
+fn Row.forget_short_queues(edit self) {
+  proved require @is_valid()
+  claim @is_valid() and @store.has_same_values(old @store)
+  claim @queues.list.size < @store.layout.count()
+
+  for number in reverse 0..@queues.list.size {
+    invariant @is_valid() and @store.has_same_values(old @store) and number <= @queues.list.size
+
+    // No two of the queues that have been kept begin in the same chunk.
+    invariant number == @queues.list.size
+      or index_of(@queues.list[number].start) + @queues.list.size - number < @store.layout.count()
+
+    @forget_if_short(number)
+  }
 }
 
 // Leaves an item out of any queue, given the place behind it. The mark there may then be wrong. A
