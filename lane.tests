@@ -359,6 +359,18 @@ test "whatever a station does, the queues stay far fewer than the items that rid
   expect is_consistent(lane.row)
 }
 
+// If each new queue shifted all those behind it, this would run far past its time limit.
+test "queues form at many gates in one advance, among many that already stand" {
+  count = 700_000
+  var lane = Lane<Int>.new(4 * count)
+  for id in reverse 0..count { lane.insert(4 * id + 2 + id % 2, 1, id) }
+  for id in reverse 0..count { lane.place_gate(4 * id + 4) }
+
+  // Every other item is stopped in the first advance, and the rest in the second.
+  for _ in 0..2 { expect lane.advance(1, :open).is_empty() }
+  expect lane.items().all(item => item.end == 4 * item.value + 4)
+}
+
 // Makes one call at random, on a lane that's large enough to have several chunks.
 fn disturb(edit lane: Lane<Int>, id: Int, edit rng: Rng) {
   position = rng.below(lane.length())
