@@ -223,7 +223,7 @@ inline fn Row.close_up(
   if head_moved == distance { return distance }
   var moved = head_moved
   var number = @hold_back_head(head, distance - moved, guess, proof_only(distance))
-  while @queues.list[number].end < end {
+  while @queues.at(number).end < end {
     invariant number < @queues.list.size and head < @queues.list[number].end <= end
     invariant @is_advancing(@rank_behind(number), moved, distance)
       and @store.has_same_values(old @store)
@@ -242,7 +242,7 @@ inline fn Row.close_up(
     spec before = self
     spec earlier = moved
     spec rank = @rank_behind(number)
-    moved += @store.shrink_gap(@queues.list[number].end, distance - moved)
+    moved += @store.shrink_gap(@queues.at(number).end, distance - moved)
     proof head_moves_its_section(before, self, rank, earlier, moved, distance)
     if moved == distance { break }
     number = @hold_back_next(number, distance - moved, proof_only(distance))
@@ -291,7 +291,7 @@ inline fn Row.hold_back_next(
   claim @has_held_back(old self, result, place, shortfall, distance)
     and @queues.list[result].start <= place
 
-  queue = @queues.list[number]
+  queue = @queues.at(number)
   if @queues.starts_at(number + 1, queue.end) {
     @hold_back_queue(number + 1, shortfall, proof_only(@rank_behind(number)), distance)
     return @merge_when_due(number)
@@ -323,7 +323,7 @@ inline fn Row.hold_back_queue(
     queue.start == old @queues.list[k].start and queue.end == old @queues.list[k].end
   }
 
-  queue = @queues.list[number]
+  queue = @queues.at(number)
   @queues.replace(number, Queue { ..queue, lag: queue.lag + shortfall })
 }
 

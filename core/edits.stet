@@ -262,6 +262,6 @@ pub fn Row.remove_gate(edit self, position: Int) -> Bool {
   number = @queues.count_ahead_of(head)
   if @queues.starts_at(number, head) { @forget_if_short(number) }
   @gates.remove(gate_number)
-  if @queues.list.size > @gates.list.size + 1 + @store.chunk_count() { @forget_short_queues() }
+  if @queues.size() > @gates.list.size + 1 + @store.chunk_count() { @forget_short_queues() }
   true
 }

@@ -13,8 +13,8 @@ fn Row.part_queue(edit self, place: Place) {
   claim every queue in @queues.list { not queue.start < place < queue.end }
 
   number = @queues.count_ahead_of(place)
-  if number == @queues.list.size or @queues.list[number].start >= place { return }
-  queue = @queues.list[number]
+  if number == @queues.size() or @queues.at(number).start >= place { return }
+  queue = @queues.at(number)
   @queues.replace(number, Queue { ..queue, end: place })
   @queues.add(number + 1, Queue { start: place, end: queue.end, lag: queue.lag })
 
@@ -33,8 +33,8 @@ fn Row.forget_if_short(edit self, number: Size) {
     @queues.list == (old @queues.list).without(number)
   }
 
-  if @queues.list[number].mark_count() >= marks_worth_keeping { return }
-  @rebase_marks(@queues.list[number], none)
+  if @queues.at(number).mark_count() >= marks_worth_keeping { return }
+  @rebase_marks(@queues.at(number), none)
   @queues.remove(number)
 }
 
@@ -45,7 +45,7 @@ fn Row.forget_short_queues(edit self) {
   claim @is_valid() and @store.has_same_values(old @store)
   claim @queues.list.size < @store.layout.count()
 
-  for number in reverse 0..@queues.list.size {
+  for number in reverse 0..@queues.size() {
     invariant @is_valid() and @store.has_same_values(old @store) and number <= @queues.list.size
 
     // No two of the queues that have been kept begin in the same chunk.
@@ -69,7 +69,7 @@ inline fn Row.unqueue(edit self, place: Place, behind: Place) {
   @part_queue(place)
   number = @queues.count_ahead_of(place)
   if not @queues.starts_at(number, place) { return }
-  queue = @queues.list[number]
+  queue = @queues.at(number)
   if queue.end == behind {
     @queues.remove(number)
   } else {
@@ -123,8 +123,8 @@ fn Row.merge_when_due(edit self, number: Size) -> Size {
     @queues.list[k] == old @queues.list[k + number + 1 - result]
   }
 
-  ahead = @queues.list[number]
-  behind = @queues.list[number + 1]
+  ahead = @queues.at(number)
+  behind = @queues.at(number + 1)
   if behind.waits < min(ahead.mark_count(), behind.mark_count()) {
     @queues.replace(number + 1, Queue { ..behind, waits: behind.waits + 1 })
     return number + 1

@@ -24,30 +24,90 @@ pub data Queue {
 // behind one of its items.
 pub inline fn Queue.mark_count(self) -> Int { index_of(@end) - index_of(@start) }
 
-// The list begins with the nearest to the exit. A queue may still have the places of items that
+// The queues are numbered from the nearest to the exit. One may still have the places of items that
 // have left.
-pub type Queues { pub readonly list: List<Queue> }
+pub type Queues {
+  // The slots that aren't in use begin at the cursor, where a queue was last added or removed. So
+  // an advance can add and remove any number on its way, without shifting the rest each time.
+  slots: List<Queue>,
+  cursor: Size,
+  unused: Size,
+
+  // What the slots stand for.
+  pub readonly list: ProofOnly<List<Queue>>,
+}
+  claim @cursor <= @list.size and @list.size + @unused == @slots.size
+  claim is_stored(@list, @slots, @cursor, @unused)
   claim every queue in @list { queue.start < queue.end }
   claim every k in 0..@list.size {
     every j in 0..k { @list[j].end <= @list[k].start }
   }
 
-pub fn Queues.new() -> Queues { Queues { list: [] } }
+pub fn Queues.new() -> Queues {
+  claim result.list.is_empty()
+
+  Queues { slots: [], cursor: 0, unused: 0, list: proof_only([]) }
+}
+
+pub inline fn Queues.size(self) -> Size {
+  claim result == @list.size
+
+  @slots.size - @unused
+}
+
+inline fn slot_for(number: Size, cursor: Size, unused: Size) -> Int {
+  if number < cursor { number } else { number + unused }
+}
+
+pub inline fn Queues.at(self, number: Size) -> Queue {
+  proved require number < @list.size
+  claim result == @list[number]
+
+  @slots[slot_for(number, @cursor, @unused)]
+}
+
+fn Queues.move_cursor(edit self, number: Size) {
+  proved require number <= @list.size
+  claim @cursor == number and @slots.size == old @slots.size
+
+  if number < @cursor {
+    @slots.copy_items(number, number + @unused, @cursor - number)
+  } else {
+    @slots.copy_items(@cursor + @unused, @cursor, number - @cursor)
+  }
+
+  @cursor = number
+}
 
 // Counts the queues that are wholly ahead of a place.
-pub inline fn Queues.count_ahead_of(self, place: Place) -> Size {
+pub inline fn Queues.count_ahead_of(self, place: Int) -> Size {
   claim result <= @list.size
   claim every k in 0..@list.size { (k < result) == (@list[k].end <= place) }
 
-  @list.partition_point(queue => queue.end <= place)
+  var low: Size = 0, high = @size()
+  while low < high {
+    invariant low <= high <= @list.size
+    invariant low == 0 or @list[low - 1].end <= place
+    invariant high == @list.size or place < @list[high].end
+    decreases high - low
+
+    middle = (low + high) / 2
+    if @at(middle).end <= place { low = middle + 1 } else { high = middle }
+  }
+
+  low
 }
 
 pub inline fn Queues.starts_at(self, number: Size, place: Place) -> Bool {
-  number < @list.size and @list[number].start == place
+  claim result == (number < @list.size and @list[number].start == place)
+
+  number < @size() and @at(number).start == place
 }
 
 pub inline fn Queues.has_at(self, number: Size, place: Place) -> Bool {
-  number < @list.size and @list[number].start <= place < @list[number].end
+  claim result == (number < @list.size and @list[number].start <= place < @list[number].end)
+
+  number < @size() and @at(number).start <= place < @at(number).end
 }
 
 // Returns the lag of the queue that has the item just ahead of a chunk, if one has.
@@ -55,7 +115,9 @@ pub fn Queues.lag_ahead_of(self, index: Size) -> Distance? {
   proved require 0 < index < 1 << 48
   claim result == @lag_of(index)
 
-  queue = try @list.get(@count_ahead_of(place_of(index, 0) - 1))
+  number = @count_ahead_of(place_of(index, 0) - 1)
+  if number == @size() { return none }
+  queue = @at(number)
   if index_of(queue.start) < index { queue.lag } else { none }
 }
 
@@ -75,7 +137,17 @@ pub inline fn Queues.add(edit self, number: Size, queue: Queue) {
     @lag_of(c) == if queue.covers(c) { some(queue.lag) } else { (old self).lag_of(c) }
   }
 
-  @list.insert(number, queue)
+  if @unused == 0 {
+    @cursor = @slots.size
+    @slots.grow_by(@cursor + 1, queue)
+    @unused = @cursor + 1
+  }
+
+  @move_cursor(number)
+  @slots[number] = queue
+  @cursor += 1
+  @unused -= 1
+  @list = proof_only(@list[..number] + [queue] + @list[number..])
 }
 
 pub inline fn Queues.replace(edit self, number: Size, queue: Queue) {
@@ -85,7 +157,8 @@ pub inline fn Queues.replace(edit self, number: Size, queue: Queue) {
     @lag_of(c) == if queue.covers(c) { some(queue.lag) } else { (old self).lag_without(number, c) }
   }
 
-  @list[number] = queue
+  @slots[slot_for(number, @cursor, @unused)] = queue
+  @list = proof_only(@list.with_item_at(number, queue))
 }
 
 pub inline fn Queues.remove(edit self, number: Size) {
@@ -93,7 +166,9 @@ pub inline fn Queues.remove(edit self, number: Size) {
   claim @list == (old @list).without(number)
   claim every c: Int { @lag_of(c) == (old self).lag_without(number, c) }
 
-  @list.remove(number)
+  @move_cursor(number)
+  @unused += 1
+  @list = proof_only(@list.without(number))
 }
 
 // Leaves out the items that have left, given the place of the first that hasn't.
@@ -107,8 +182,11 @@ pub fn Queues.drop_departed(edit self, first: Place) {
 
   claim every c: Int { @lag_of(c) == (old self).lag_of(c) }
 
-  @list.remove_range(0, @count_ahead_of(first))
-  if @has_at(0, first) { @list[0].start = first }
+  count = @count_ahead_of(first)
+  @move_cursor(0)
+  @unused += count
+  @list = proof_only(@list[count..])
+  if @has_at(0, first) { @replace(0, Queue { ..@at(0), start: first }) }
 }
 
 pub fn Queues.clear_lags(edit self) {
@@ -118,7 +196,8 @@ pub fn Queues.clear_lags(edit self) {
     @lag_of(c) == if (old self).lag_of(c) is none { none } else { some(0) }
   }
 
-  for edit queue in @list { queue.lag = 0 }
+  for edit queue in @slots { queue.lag = 0 }
+  @list = proof_only(@list.map(queue => Queue { ..queue, lag: 0 }))
 }
 
 pub inline fn Queues.follow(edit self, move: Move) {
@@ -126,26 +205,36 @@ pub inline fn Queues.follow(edit self, move: Move) {
   claim @has_followed(old self, move)
 
   index = move.first_index()
-  first = @list.partition_point(queue => index_of(queue.end) < index)
+  first = @count_ahead_of(index * stride - 1)
   prove every queue in @list { queue.is_unmoved_by(move) } by {
     other_chunks_stay(move, queue.start)
     other_chunks_stay(move, queue.end)
   }
 
-  for number in first..@list.size {
-    invariant @list.size == old @list.size
+  for number in first..@size() {
     invariant every k, queue in @list {
-      if k < number { queue.has_followed(old @list[k], move) } else { queue == old @list[k] }
+      stored = @slots[slot_for(k, @cursor, @unused)]
+      if k < number { stored.has_followed(queue, move) } else { stored == queue }
     }
 
-    edit queue = @list[number]
+    edit queue = @slots[slot_for(number, @cursor, @unused)]
     if move.is_within_a_chunk() and index_of(queue.start) > index { break }
     queue.start = move.follow(queue.start)
     queue.end = move.follow_end(queue.end)
   }
+
+  @list = proof_only(@slots[..@cursor] + @slots[@cursor + @unused..])
 }
 
 // The terms that the claims are written in.
+
+spec fn is_stored(list: [Queue], slots: [Queue], cursor: Size, unused: Size) -> Bool {
+  opaque
+
+  require list.size + unused == slots.size
+
+  every k, queue in list { queue == slots[slot_for(k, cursor, unused)] }
+}
 
 // Whether a queue's items are there, and touch each other.
 pub spec fn Queue.describes(self, layout: Layout, line: Line) -> Bool {

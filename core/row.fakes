@@ -4,7 +4,9 @@
 import ./store { is_sound_store }
 
 pub fn is_consistent<T: Owned>(row: Row<T>) -> Bool { row.adds_up() }
-pub fn queue_count<T: Owned>(row: Row<T>) -> Size { row.queues.list.size }
+pub fn queue_count<T: Owned>(row: Row<T>) -> Size { row.queues.size() }
+
+fn Row.listed_queues(self) -> List<Queue> { List.filled_by(@queues.size(), k => @queues.at(k)) }
 
 // Whether the lengths and gaps add up, and all that the marks, gates and queues remember is true.
 fn Row.adds_up(self) -> Bool {
@@ -46,7 +48,7 @@ fn Row.has_ordered_gates(self) -> Bool {
 // Whether the queues are in order, and each is within a section.
 fn Row.has_ordered_queues(self) -> Bool {
   var floor = 0
-  for queue in @queues.list {
+  for queue in @listed_queues() {
     if not floor <= queue.start < queue.end or queue.lag > @odometer { return false }
     if not @is_place(queue.start) or not @is_place(queue.end) { return false }
     if @gates.list.any(gate => queue.start < gate.head < queue.end) { return false }
@@ -69,13 +71,13 @@ fn Row.is_described(self, place: Place, front: Distance) -> Bool {
     if gate.head == place < @end_of_section(index + 1) and gate.head_front != front { return false }
   }
 
-  is_queued = @queues.list.any(queue => max(queue.start, @store.first) < place < queue.end)
+  is_queued = @listed_queues().any(queue => max(queue.start, @store.first) < place < queue.end)
   not (is_queued and @store.gap_at(place) > 0)
 }
 
 // Whether a chunk's mark is right, if this is its top.
 fn Row.is_marked(self, index: Size, top: Distance) -> Bool {
-  lag = @queues.list.first_where(queue => queue.start < place_of(index, 0) <= queue.end)?.lag
+  lag = @listed_queues().first_where(queue => queue.start < place_of(index, 0) <= queue.end)?.lag
   @store.has_queued_mark(index) == (lag is not none)
     and @store.mark(index) == top - (@odometer - (lag else 0))
 }
