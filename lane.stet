@@ -47,6 +47,7 @@ Refusal is Shown {
 }
 
 pub fn Lane.new(length: Length) -> Lane<T> {
+  claim terminates
   claim result.length() == length and result.size() == 0
   claim every position: Int { not result.is_gate(position) }
 
@@ -84,6 +85,7 @@ pub fn Lane.advance(edit self, distance: Distance, exit: Exit) -> List<Departed<
 // Puts an item on start..start + length. If it doesn't fit there, this fails and changes nothing.
 pub fn Lane.insert(edit self, start: Int, length: Length, take value: T) fails Refusal {
   claim never panics
+  claim terminates
   claim succeeds == (old self).is_free(start, start + length)
   claim if fails reason { (old self).is_refused_as(reason, start, start + length) }
   claim if fails { identical(self, old self) }
@@ -109,6 +111,7 @@ fn Lane.insert_anywhere(edit self, start: Int, length: Length, take value: T) fa
 // Says whether `insert` would succeed, so that you can ask before you give up a value.
 pub fn Lane.fits(self, start: Int, length: Length) -> Bool {
   claim never panics
+  claim terminates
   claim result == @is_free(start, start + length)
 
   _ = @gap_for(start, length) catch _ { return false }
@@ -132,6 +135,7 @@ fn Lane.gap_for(self, start: Int, length: Length) -> Gap fails Refusal {
 // Takes out the item that covers a position, if there is one. The others stay where they are.
 pub fn Lane.remove(edit self, position: Int) -> Removed<T>? {
   claim never panics
+  claim terminates
   claim @length() == (old self).length() and @has_same_gates(old self)
   claim (result is none) == (old self).is_vacant(position, position + 1)
   claim if result is some(item) {
@@ -169,6 +173,7 @@ fn Lane.gap_ahead_of_item_at(self, position: Int) -> Gap? {
 // item's front will pass it. An item whose front has already passed carries on.
 pub fn Lane.place_gate(edit self, position: Int) fails Refusal {
   claim never panics
+  claim terminates
   claim succeeds == (0 <= position <= @length())
   claim if fails reason { reason == :off_lane and identical(self, old self) }
   claim @has_same_items(old self)
@@ -183,6 +188,7 @@ pub fn Lane.place_gate(edit self, position: Int) fails Refusal {
 // Takes away the gate at a position, and says whether there was one.
 pub fn Lane.remove_gate(edit self, position: Int) -> ignorable Bool {
   claim never panics
+  claim terminates
   claim result == (old self).is_gate(position)
   claim @has_same_items(old self)
   claim every other: Int {
@@ -194,6 +200,7 @@ pub fn Lane.remove_gate(edit self, position: Int) -> ignorable Bool {
 
 pub fn Lane.has_gate(self, position: Int) -> Bool {
   claim never panics
+  claim terminates
   claim result == @is_gate(position)
 
   @row.gates.has(position)
@@ -201,6 +208,7 @@ pub fn Lane.has_gate(self, position: Int) -> Bool {
 
 // Returns the gates' positions, beginning with the nearest to the exit.
 pub fn Lane.gates(self) -> List<Distance> {
+  claim terminates
   claim every position: Int { result.any(gate => gate == position) == @is_gate(position) }
   claim every i in 0..result.size {
     result[i] <= @length() and every ahead in 0..i { result[i] < result[ahead] }
@@ -211,6 +219,7 @@ pub fn Lane.gates(self) -> List<Distance> {
 
 // Returns every item, beginning with the nearest to the exit.
 pub fn Lane.items(self) -> List<Item<T>> {
+  claim terminates
   claim result.size == @size()
   claim every i, item in result { @holds(i, item.start, item.end, item.value) }
 
@@ -230,6 +239,7 @@ pub fn Lane.items_in(self, start: Int, end: Int) -> List<Item<T>> {
 // Returns the free space ahead of each of `items()`, and then the room at the entrance.
 pub fn Lane.gaps(self) -> List<Distance> {
   claim never panics
+  claim terminates
   claim result.size == @size() + 1 and result[@size()] == @room_at_entrance()
   claim every i in 0..@size() { result[i] == @limit_of(i) - @end_of(i) }
   claim range_list(0, @size()).sum(i => @end_of(i) - @start_of(i)) + result.sum() == @length()
@@ -242,6 +252,7 @@ pub fn Lane.gaps(self) -> List<Distance> {
 // Returns the free space between the entrance and the last item, or the exit if there are no items.
 pub fn Lane.room_at_entrance(self) -> Distance {
   claim never panics
+  claim terminates
   claim result == @limit_of(@size())
 
   @row.store.room

@@ -33,6 +33,7 @@ pub proof fn get_finds_what_covers(lane: Lane<Int>, position: Int) {
 // The item that covers the position has the new value, and all else is as it was.
 pub fn editing_changes_one_value(start: Lane<Int>, position: Int, value: Int) -> ProofOnly<Bool> {
   claim result
+  claim terminates
 
   var lane = copy start
   if edit lane.get(position) is some(item) { item = value }
