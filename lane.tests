@@ -1,5 +1,5 @@
 import random { Rng }
-import ./core/row { is_consistent, queue_count }
+import ./core/row { is_consistent, queue_count, queued_item_count }
 
 // Builds a lane from a picture, whose entrance is on the left. A run of one letter is an item.
 fn lane_of(picture: Str) -> Lane<Char> {
@@ -293,6 +293,18 @@ test "two long queues that touch are merged, but only after a while" {
   expect queue_count(lane.row) == 1 and is_consistent(lane.row)
 }
 
+test "a queue of over 184 stays known when it's released or parted, wherever its chunks begin" {
+  (ahead, behind) = (185 + each(0..92), 185)
+  count = ahead + 1 + behind
+  var lane = packed_lane(count)
+  lane.place_gate(5 * count)
+  _ = lane.advance(1, :open)
+  lane.place_gate(5 * (behind + 1))
+  _ = lane.remove(5 * behind)
+  for gate in lane.gates() { lane.remove_gate(gate) }
+  expect queued_item_count(lane.row) == ahead + behind
+}
+
 test "the items that a gate lets go aren't each remembered as a queue" {
   var lane = packed_lane(2000)
   for tick in 0..5000 {
@@ -396,6 +408,23 @@ test "what a lane remembers is true after every call" (seed: u32) {
     disturb(edit lane, id, edit rng)
     expect is_consistent(lane.row)
   }
+}
+
+test "an advance remembers the items that it stops, and forgets none" (
+  seed: u32,
+  distance: u8,
+  exit: Exit,
+) {
+  var lane = busy_lane(seed)
+  known = queued_item_count(lane.row)
+  ends = lane.items().map(item => item.end)
+  left = lane.advance(distance, exit).size
+  var stopped = 0
+  for i, item in lane.items() {
+    if item.end < ends[left + i] + distance { stopped += 1 }
+  }
+
+  expect queued_item_count(lane.row) >= max(stopped, known - left)
 }
 
 test "items never overlap, and lengths and gaps add up to the lane's length" (seed: u32) {

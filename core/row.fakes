@@ -6,6 +6,20 @@ import ./store { is_sound_store }
 pub fn is_consistent<T: Owned>(row: Row<T>) -> Bool { row.adds_up() }
 pub fn queue_count<T: Owned>(row: Row<T>) -> Size { row.queues.size() }
 
+// Counts the items that are known to be in a queue. An advance only reads the others.
+pub fn queued_item_count<T: Owned>(row: Row<T>) -> Int {
+  var count = 0
+  for queue in row.listed_queues() {
+    var place = max(queue.start, row.store.first)
+    while place < queue.end {
+      count += 1
+      place = row.store.next(place)
+    }
+  }
+
+  count
+}
+
 fn Row.listed_queues(self) -> List<Queue> { List.filled_by(@queues.size(), k => @queues.at(k)) }
 
 // Whether the lengths and gaps add up, and all that the marks, gates and queues remember is true.
