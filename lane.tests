@@ -482,6 +482,31 @@ test "items are found without visiting the others, whether they ride or stand in
   expect is_consistent(lane.row)
 }
 
+type Order = from_exit | from_entrance | shuffled
+
+fn Order.positions(self, count: Int, edit rng: Rng) -> List<Int> {
+  var positions = List.filled_by(count, i => if self == :from_exit { count - 1 - i } else { i })
+  if self == :shuffled { rng.shuffle(edit positions) }
+  positions
+}
+
+test "the chunks stay a quarter full, in whatever order items come and go" (
+  filling: Order,
+  emptying: Order,
+  seed: u32,
+) {
+  var rng = random.new(seed), lane = Lane<Int>.new(3000)
+  for position in filling.positions(lane.length(), edit rng) {
+    lane.insert(position, 1, position)
+    expect lane.row.store.chunk_count() <= 2 + lane.size() / 46
+  }
+
+  for position in emptying.positions(lane.length(), edit rng) {
+    _ = lane.remove(position)
+    expect lane.row.store.chunk_count() <= 2 + lane.size() / 23
+  }
+}
+
 unique type Ticket { number: Int }
 
 test "a value that can't be copied rides the lane" {
