@@ -49,6 +49,12 @@ test "an item that would stick out of the lane is refused" {
   expect lane.insert(start, length, 'x') fails :off_lane
 }
 
+test "a refusal says why" {
+  expect "{Refusal.off_lane}" == "that reaches beyond an end of the lane"
+  expect "{Refusal.occupied}" == "another item is in the way"
+  expect "{Refusal.across_gate}" == "the item would lie across a gate"
+}
+
 test "a stretch holds the items that overlap it, and not those that only touch it" {
   lane = lane_of("aa.bbbc..")
   expect letters_in(lane, 1, 4) == "ba"
@@ -104,6 +110,29 @@ test "a queue leaves in order, at the lane's speed" {
   _ = lane.advance(10, :closed)
   expect lane.advance(3, :open).map(item => (item.value, item.overshoot)) == [('d', 3), ('c', 2)]
   expect picture_of(lane) == "........ab"
+}
+
+// This is the README's way to join two lanes. The next one begins `longest` before this one's exit.
+test "items that are handed to a next lane by their overshoot keep their spacing" (seed: u32) {
+  longest = 6
+  var rng = random.new(seed), belt = Lane<Int>.new(60), next = Lane<Int>.new(200)
+  for id in 0..40 {
+    (start, length) = (rng.below(60), rng.between(1, longest))
+    if belt.fits(start, length) { belt.insert(start, length, id) }
+  }
+
+  spans = belt.items().map(item => (Int(item.start), Int(item.end)))
+  var shift = longest - belt.length()
+  while belt.size() > 0 {
+    distance = rng.below(10)
+    shift += distance
+    _ = next.advance(distance, :open)
+    for item in belt.advance(distance, :open) {
+      next.insert(longest + item.overshoot - item.length, item.length, item.value)
+    }
+  }
+
+  expect next.items().map(item => (item.start - shift, item.end - shift)) == spans
 }
 
 test "a queue closes up again after a removal" {
