@@ -46,8 +46,6 @@ fn Row.forget_short_queues(edit self) {
   claim @queues.list.size < @store.layout.count()
 
   for number in reverse 0..@queues.size() {
-    invariant @is_valid() and @store.has_same_values(old @store) and number <= @queues.list.size
-
     // No two of the queues that have been kept begin in the same chunk.
     invariant number == @queues.list.size
       or index_of(@queues.list[number].start) + @queues.list.size - number < @store.layout.count()

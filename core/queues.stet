@@ -86,6 +86,7 @@ pub inline fn Queues.count_ahead_of(self, place: Int) -> Size {
 
   var low: Size = 0, high = @size()
   while low < high {
+    // The answer is in low..=high.
     invariant low <= high <= @list.size
     invariant low == 0 or @list[low - 1].end <= place
     invariant high == @list.size or place < @list[high].end
