@@ -1,13 +1,8 @@
 # Notes
 
 ## Open questions about the spec
-- **When has an item left?** Here it leaves, whole, as soon as its front would pass an open exit. One that only touches the exit is still on the lane. If an item stayed until its rear was out, lengths plus gaps would exceed the lane's length meanwhile.
-- **What if a gate is placed across an item?** Here the gate is placed, that item carries on, and the next one is stopped, as at a traffic light. Refusing would make it nearly impossible to stop a stream that has no gaps.
-- **Does an item fit across a gate?** Here it doesn't, since inserting it would put its front past the gate.
-- **Are three limits on speed acceptable?** The alternatives add work to every advance, or change how all items are numbered.
-  - A queue of up to 184 items may be read again after it's parted or released, which takes under 1 µs. That's an exception to rule 7.
-  - So is a lane that's nearly as long as an Int allows, and is advanced that far each time. With a million items standing, an advance takes 80 µs.
-  - For each 92 items that leave, every gate and queue is visited. One advance that lets 900,000 go, ahead of 100,000 gates, takes 2 s.
+- **Does an item get in its own way?** On a lane that's joined to itself, the item at the exit may cover some of the place where it would land. Here it waits, as occupied, since an insertion there would be refused just then.
+- **May a crossing take time for each gate and queue on its two lanes?** Here it does, as an advance or an edit of a lone lane does. The alternative is to advance each gate's section by itself.
 
 ## Rules that must always hold
 1. Items never overlap or overtake, and none is lost or repeated.
@@ -16,7 +11,24 @@
 4. An insertion succeeds exactly where the whole item fits, and moves nothing else.
 5. No item's front passes a gate or a closed exit.
 6. Every item moves the whole distance, unless something blocks it.
-7. Advancing doesn't keep visiting the items that just ride along or stand in a queue, even while a gate lets that queue go one item at a time.
+7. Advancing doesn't keep visiting the items that just ride along or stand in a queue, even while a gate lets that queue go one item at a time. Three limits are accepted:
+   - A queue of up to 184 items may be read again after it's parted or released.
+   - A lane that's nearly as long as an Int allows, and is advanced that far each time, takes time for each chunk of items.
+   - For each 92 items that leave, every gate and queue is visited.
+8. An item leaves, whole, as soon as its front would pass an open exit. One that only touches the exit is still on the lane.
+9. A gate that's placed across an item lets that item go, and stops the next.
+10. No item fits across a gate.
+
+In a network:
+
+11. Every lane keeps the rules above. A joined exit holds items as a closed one does.
+12. No item is lost, repeated or changed at a joint, and none waits there in a round in which it can cross.
+13. Advancing in two steps equals advancing once by their sum, if nothing is changed in between. Only the count of ticks starts again.
+14. A tick ends as if it were made of rounds, where a lane of speed s runs in the first s. In each round items cross, and then each running lane advances by 1.
+15. An item can cross if its lane is running, its front touches the joined exit, no gate stands at that exit, and it could be inserted with its front at the joint. It crosses whole, and uses no distance. While any can cross, the one on the earliest added lane does.
+16. A joint is strictly between its lane's ends.
+17. The items that leave are returned in order of tick, then round, then the lane added earlier.
+18. An advance may take time for each tick on each lane, and for each item that crosses, leaves, or passes a joint where another waits. It takes none for each unit of distance, even while an item waits.
 
 ## Other rules
 - A gate can be anywhere from 0 to the lane's length. One at the length holds items even when the exit is open. One at 0 stops nothing, and doesn't close the entrance to insertions.
@@ -24,3 +36,5 @@
 - An item whose front is exactly at a gate is held by it. An inserted item may touch a gate on either side.
 - If an insertion has several faults, it reports the first of `:off_lane`, `:occupied` and `:across_gate`.
 - A stretch that's empty, backward or off the lane holds no items, and asking about one isn't an error.
+- Asking why an item waits only looks at the joint. A gate at its exit, or a speed of 0, doesn't change the answer.
+- A lane's id is its number in the order of adding, from 0. Passing one that the network doesn't have is a bug, which panics.
