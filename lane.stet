@@ -9,7 +9,7 @@ pub module
 // here, but a program that imports the lane couldn't be released. slow/importer.sh checks for that.
 must not panic
 
-part terms
+part lookahead, terms
 
 import ./core/chunk
 import ./core/row { Row }

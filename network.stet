@@ -14,7 +14,11 @@ pub type Ticks = Int where it >= 0
 
 pub type Network<T: Owned> { belts: List<Belt<T>> }
 
-type Belt<T: Owned> { lane: Lane<T>, speed: Distance, exit: Exit = :closed }
+// A joined exit is closed too, since it holds items in the same way.
+type Belt<T: Owned> { lane: Lane<T>, speed: Distance, exit: Exit = :closed, joint: Joint? = none }
+
+// Where a joined exit leads. An item crosses to have its front at the position.
+data Joint { lane: Size, position: Distance }
 
 // An item that left a lane by its open exit. The first tick of each advance is 1.
 pub data Departure<T: Owned> { value: T, length: Length, lane: LaneId, tick: Ticks }
@@ -48,10 +52,32 @@ pub fn Network.set_speed(edit self, id: LaneId, speed: Distance) {
   @belts[Int(id)].speed = speed
 }
 
+// Opens or closes a lane's exit, which is then no longer joined.
 pub fn Network.set_exit(edit self, id: LaneId, exit: Exit) {
   require @has(id)
 
   @belts[Int(id)].exit = exit
+  @belts[Int(id)].joint = none
+}
+
+// Leads a lane's exit to a position on any lane, even its own. If that isn't strictly between the
+// lane's ends, this fails and changes nothing.
+pub fn Network.join(edit self, from: LaneId, to: LaneId, position: Int) fails Refusal {
+  require @has(from) and @has(to)
+
+  if position <= 0 or position >= @lane(to).length() { fail :off_lane }
+  @belts[Int(from)].exit = :closed
+  @belts[Int(from)].joint = Joint { lane: Int(to), position }
+}
+
+// Says why the item that touches a lane's joined exit doesn't fit at the joint now. Returns none if
+// it fits, or if there's no such item.
+pub fn Network.jam(self, id: LaneId) -> Refusal? {
+  require @has(id)
+
+  joint = try @belts[Int(id)].joint
+  length = try @lane(id).length_at_exit()
+  @belts[joint.lane].lane.refusal(joint.position - length, length)
 }
 
 // Runs every lane for a number of ticks. Returns the items that left by open exits, in the order
@@ -59,29 +85,49 @@ pub fn Network.set_exit(edit self, id: LaneId, exit: Exit) {
 pub fn Network.advance(edit self, ticks: Ticks) -> List<Departure<T>> {
   var departures = List<Departure<T>>()
   for done in 0..ticks {
-    var leaving = List<(Distance, Departure<T>)>()
-    for number, edit belt in @belts {
-      for item in take belt.lane.advance(belt.speed, belt.exit) {
-        round = belt.speed - item.overshoot
-        leaving.push(
-          (
-            round,
-            Departure {
-              length: item.length,
-              value: item.value,
-              lane: LaneId(number),
-              tick: done + 1,
-            },
-          )
-        )
+    for round in 0..(@belts.map(belt => belt.speed).max() else 0) {
+      while @cross_first(round) {}
+      for number, edit belt in @belts {
+        if round >= belt.speed { continue }
+        for item in take belt.lane.advance(1, belt.exit) {
+          departures.push(Departure {
+            length: item.length,
+            value: item.value,
+            lane: LaneId(number),
+            tick: done + 1,
+          })
+        }
       }
     }
-
-    leaving.sort_by(((round, item)) => (round, item.lane))
-    for (_, item) in take leaving { departures.push(item) }
   }
 
   departures
+}
+
+// Lets the item on the earliest added lane cross, of those that can. Says whether any could.
+fn Network.cross_first(edit self, round: Distance) -> Bool {
+  for number in 0..@belts.size {
+    belt = @belts[number]
+    if round < belt.speed and not belt.lane.has_gate(belt.lane.length()) and @cross(number) {
+      return true
+    }
+  }
+
+  false
+}
+
+// Moves the item that touches a lane's joined exit to the joint if it fits, and says whether it
+// did.
+fn Network.cross(edit self, number: Size) -> Bool {
+  joint = @belts[number].joint else return false
+  length = @belts[number].lane.length_at_exit() else return false
+  start = joint.position - length
+  if not @belts[joint.lane].lane.fits(start, length) { return false }
+
+  edit lane = @belts[number].lane
+  item = lane.remove(lane.length() - 1) else never
+  @belts[joint.lane].lane.insert(start, length, item.value) catch _ { never }
+  true
 }
 
 // Each of these does what a lone lane's method of the same name does.
