@@ -543,3 +543,29 @@ test "a value that can't be copied rides the lane" {
   lane.insert(0, 2, Ticket { number: 7 })
   expect lane.advance(9, :open).map(item => item.value.number) == [7]
 }
+
+test "the room behind a position ends at an item, a gate or the entrance" {
+  var lane = lane_of("..aa......b.")
+  lane.place_gate(7)
+  expect List.filled_by(11, i => lane.room_behind(i + 1)) == [1, 2, 0, 0, 1, 2, 3, 1, 2, 3, 0]
+  expect lane.distance_to_exit() == 1
+  lane.place_gate(each(11, 12))
+  expect lane.distance_to_exit() is none
+}
+
+test "a wait for room lasts until the item in the way can have passed or gone" {
+  lane = lane_of("..aa...bbbbb..")
+  expect lane.wait_for_room(2, :closed) == :forever
+  expect lane.wait_for_room(6, :closed) == :distance(4)
+  expect lane.wait_for_room(11, :closed) == :distance(2)
+}
+
+test "an item that stands in a queue is waited for until what holds it gives way" {
+  var lane = lane_of("aa.bb....cc.dd.ee.")
+  lane.place_gate(6)
+  _ = lane.advance(9, :closed)
+  expect picture_of(lane) == "..aabb......ccddee"
+  expect lane.wait_for_room(each(3..=12), each(Exit.all)) == :forever
+  expect lane.wait_for_room(14, :closed) == :relief(2)
+  expect lane.wait_for_room(14, :open) == :distance(2)
+}

@@ -18,3 +18,56 @@ internal fn Lane.refusal(self, start: Int, length: Length) -> Refusal? {
   _ = @gap_for(start, length) catch reason { return reason }
   none
 }
+
+// Returns how far the first item is from the exit, unless there's no item or a gate will hold it.
+internal fn Lane.distance_to_exit(self) -> Distance? {
+  claim (result is not none) == (@size() > 0 and not @has_gate_in(@end_of(0), @length() + 1))
+  claim if result is some(distance) { distance == @length() - @end_of(0) }
+
+  if @row.has_item_past_every_gate() { @row.store.lead } else { none }
+}
+
+// Returns the length of the longest item that would fit with its front at a position.
+internal fn Lane.room_behind(self, position: Int) -> Distance {
+  require 0 < position < @length()
+  claim every length: Length { @is_free(position - length, position) == (length <= result) }
+
+  front = @row.locate(position - 1).start
+  gate = @row.gates.list.get(@row.gates.count_ahead_of(position - 1))?.position else 0
+  if front < position { position - max(front, gate) } else { 0 }
+}
+
+// What has to happen, at the least, before there can be more room behind a position.
+internal type Wait =
+  // The lane has to advance this far.
+  | distance(Length)
+  // Items of this total length have to be taken from the closed exit.
+  | relief(Length)
+  // There won't be more while the gates stay as they are.
+  | forever
+
+// The room can only grow when the first item whose rear is short of the position has passed it, or
+// has gone from the exit.
+internal fn Lane.wait_for_room(self, position: Int, exit: Exit) -> Wait {
+  require 0 < position < @length()
+
+  gap = @row.locate(position - 1)
+  front = gap.start
+  if front == 0 { return :forever }
+  to_pass = position - (front - @row.store.length_at(gap.place))
+
+  gates_ahead = @row.gates.count_ahead_of(front - 1)
+  if gates_ahead > 0 {
+    gate = @row.gates.list[gates_ahead - 1]
+    is_held = gate.head_front == gate.position and @row.is_queued_behind(gate.head, gap.place)
+    return if is_held { :forever } else { :distance(to_pass) }
+  }
+
+  if exit == :closed
+      and @row.store.lead == 0
+      and @row.is_queued_behind(@row.store.first, gap.place) {
+    return :relief(to_pass)
+  }
+
+  :distance(min(to_pass, max(@length() - front, 1)))
+}

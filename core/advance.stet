@@ -70,7 +70,7 @@ inline fn Row.depart_first(edit self, distance: Distance) -> Departed<T> {
   }
 }
 
-inline fn Row.has_item_past_every_gate(self) -> Bool {
+pub inline fn Row.has_item_past_every_gate(self) -> Bool {
   proved require @is_valid()
   claim result == @is_past_every_gate(0)
 

@@ -6,6 +6,32 @@ part of row
 // again, and a lane could otherwise gather a queue for every few items.
 const marks_worth_keeping = 2
 
+// Whether the items from `head` to a place are known to touch each other. They are known to if that
+// held them back in the last advance. This visits the queues between them, and not the items.
+pub fn Row.is_queued_behind(self, head: Place, place: Place) -> Bool {
+  spec first = @store.layout.rank(head)
+  proved require @is_valid() and @store.layout.has_item(head) and @store.layout.has_item(place)
+  proved require head <= place
+  claim if result {
+    every i in first + 1..=@store.layout.rank(place) { @store.line.gap(i) == 0 }
+  }
+
+  var reached = head, number = @queues.count_ahead_of(head)
+  while reached < place {
+    invariant @store.layout.has_item(reached) and head <= reached <= place
+    invariant every i in first + 1..=@store.layout.rank(reached) { @store.line.gap(i) == 0 }
+    decreases place - reached
+
+    if not @queues.has_at(number, reached) { return false }
+    reached = @queues.at(number).end
+    if reached > place { return true }
+    if @store.gap_at(reached) > 0 { return false }
+    number += 1
+  }
+
+  true
+}
+
 // Makes sure that no queue has both the item at a place and the one ahead of it.
 fn Row.part_queue(edit self, place: Place) {
   proved require @is_valid() and @store.layout.has(place)
