@@ -1,0 +1,44 @@
+// A fixed number of slots, each of which is empty or holds a distance. Changing one, or finding the
+// first that's small enough, takes logarithmic time.
+
+import ./chunk { Distance }
+
+// This is above every distance.
+const empty = u64.max_value()
+
+// The second half of the nodes are the slots. Before that, node n is the lesser of nodes 2n and
+// 2n + 1, and node 0 isn't used.
+pub type MinTree { pub readonly size: Size, nodes: List<u64> }
+  claim @nodes.size % 2 == 0 and @nodes.size >= 2 * max(@size, 1)
+
+pub fn MinTree.new(size: Size) -> MinTree {
+  claim result.size == size
+
+  // With a power of two, the slots are in order from left to right.
+  var width = 1
+  while width < size { width *= 2 }
+  MinTree { size, nodes: List.filled(2 * width, empty) }
+}
+
+pub fn MinTree.set(edit self, slot: Size, distance: Distance?) {
+  require slot < @size
+
+  var node = @nodes.size / 2 + slot, least = distance.map(value => u64(value)) else empty
+  while node > 0 and @nodes[node] != least {
+    @nodes[node] = least
+    node /= 2
+    least = min(@nodes[2 * node], @nodes[2 * node + 1])
+  }
+}
+
+pub fn MinTree.least(self) -> Distance? { Distance.of(@nodes[1]) }
+
+// Returns the first slot that holds no more than a limit.
+pub fn MinTree.first_at_most(self, limit: Distance) -> Size? {
+  claim if result is some(slot) { slot < @size }
+
+  if @nodes[1] > u64(limit) { return none }
+  var node = 1
+  while node < @nodes.size / 2 { node = 2 * node + Int(@nodes[2 * node] > u64(limit)) }
+  node - @nodes.size / 2
+}
