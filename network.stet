@@ -5,7 +5,10 @@ pub module
 
 must not panic
 
-import ./lane { Distance, Exit, Lane, Length, Refusal, Removed }
+part tick
+
+import ./core/schedule { Joint, Schedule }
+import ./lane { Departed, Distance, Exit, Lane, Length, Refusal, Removed }
 
 // Lanes are numbered from 0, in the order that they were added.
 pub type LaneId = distinct Int
@@ -16,9 +19,6 @@ pub type Network<T: Owned> { belts: List<Belt<T>> }
 
 // A joined exit is closed too, since it holds items in the same way.
 type Belt<T: Owned> { lane: Lane<T>, speed: Distance, exit: Exit = :closed, joint: Joint? = none }
-
-// Where a joined exit leads. An item crosses to have its front at the position.
-data Joint { lane: Size, position: Distance }
 
 // An item that left a lane by its open exit. The first tick of each advance is 1.
 pub data Departure<T: Owned> { value: T, length: Length, lane: LaneId, tick: Ticks }
@@ -83,51 +83,23 @@ pub fn Network.jam(self, id: LaneId) -> Refusal? {
 // Runs every lane for a number of ticks. Returns the items that left by open exits, in the order
 // that they left. Of those that left together, the one from the earliest added lane is first.
 pub fn Network.advance(edit self, ticks: Ticks) -> List<Departure<T>> {
-  var departures = List<Departure<T>>()
+  if ticks == 0 or @belts.is_empty() { return [] }
+  var departures = List<Departure<T>>(), tick = Tick(self)
   for done in 0..ticks {
-    for round in 0..(@belts.map(belt => belt.speed).max() else 0) {
-      while @cross_first(round) {}
-      for number, edit belt in @belts {
-        if round >= belt.speed { continue }
-        for item in take belt.lane.advance(1, belt.exit) {
-          departures.push(Departure {
-            length: item.length,
-            value: item.value,
-            lane: LaneId(number),
-            tick: done + 1,
-          })
-        }
-      }
+    @run(edit tick)
+    tick.leaving.sort_by(each => (each.round, each.lane))
+    for each in take replace(edit tick.leaving, []) {
+      Leaving { lane, item, .. } = take each
+      departures.push(Departure {
+        length: item.length,
+        value: item.value,
+        lane: LaneId(lane),
+        tick: done + 1,
+      })
     }
   }
 
   departures
-}
-
-// Lets the item on the earliest added lane cross, of those that can. Says whether any could.
-fn Network.cross_first(edit self, round: Distance) -> Bool {
-  for number in 0..@belts.size {
-    belt = @belts[number]
-    if round < belt.speed and not belt.lane.has_gate(belt.lane.length()) and @cross(number) {
-      return true
-    }
-  }
-
-  false
-}
-
-// Moves the item that touches a lane's joined exit to the joint if it fits, and says whether it
-// did.
-fn Network.cross(edit self, number: Size) -> Bool {
-  joint = @belts[number].joint else return false
-  length = @belts[number].lane.length_at_exit() else return false
-  start = joint.position - length
-  if not @belts[joint.lane].lane.fits(start, length) { return false }
-
-  edit lane = @belts[number].lane
-  item = lane.remove(lane.length() - 1) else never
-  @belts[joint.lane].lane.insert(start, length, item.value) catch _ { never }
-  true
 }
 
 // Each of these does what a lone lane's method of the same name does.

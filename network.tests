@@ -197,3 +197,20 @@ test "a value that can't be copied crosses a joint" {
   plant.insert(a, 0, 2, Ticket { number: 7 })
   expect plant.advance(1).map(item => item.value.number) == [7]
 }
+
+const k = 1_000_000_000_000
+
+test "fine units take no longer" {
+  var plant = Network<Char>.new()
+  a = plant.add(lane_of(3 * k, [('p', 5, 10), ('q', 0, 5)]), k)
+  b = plant.add(lane_of(3 * k), k)
+  plant.join(a, b, 5)
+  plant.place_gate(b, 9)
+  _ = plant.advance(1000)
+  expect shown(plant, b) == "p 4..9" and shown(plant, a) == "q {3 * k - 5}..{3 * k}"
+  expect plant.jam(a) == :occupied
+
+  plant.remove_gate(b, 9)
+  _ = plant.advance(1)
+  expect shown(plant, b) == "p {k + 4}..{k + 9}, q {k - 1}..{k + 4}"
+}

@@ -1,0 +1,119 @@
+// What's due in the rest of a network's tick, so that the rounds in between can be skipped. Rounds
+// are counted from 0. A lane is known by its number, and a joint by that of any lane that feeds it.
+
+import ./chunk { Distance, Length }
+import ./min_tree { MinTree }
+
+// Where a joined exit leads. An item crosses to have its front at the position.
+pub data Joint { lane: Size, position: Distance }
+
+pub type Action =
+  // See whether any of the items that wait for the lane's joint now fits.
+  | review
+  // Try to take the lane's first item across.
+  | cross
+
+pub data Task { round: Distance, action: Action, lane: Size }
+
+pub type Schedule {
+  // The round of each junction's review, and then of each lane's crossing. The reviews come first,
+  // so that the items that can cross in a round are known before the earliest lane's is chosen.
+  rounds: MinTree,
+  junctions: List<Junction>,
+  lanes: List<Entry>,
+}
+
+// The lanes that feed one joint, in order, and the length of the item that waits on each.
+type Junction { feeders: List<Size>, waiting: MinTree }
+
+type Entry {
+  // The junction that the lane feeds, and its rank among the feeders.
+  junction: Size = 0,
+  rank: Size = 0,
+
+  // The total length that has crossed from its exit, and the joints that the queue there blocks.
+  relief: Distance = 0,
+  stalls: Heap<Stall> = Heap(),
+}
+
+// A junction that needs no review until a lane's relief has reached this.
+data Stall { relief: Distance, junction: Size }
+
+fn ends_sooner(a: Stall, b: Stall) -> Bool { a.relief < b.relief }
+
+// Takes each lane's joint. The lanes that have none share a junction, where nothing ever waits.
+pub fn Schedule.new(joints: [Joint?]) -> Schedule {
+  var junctions = List<Junction>(), lanes = joints.map(_ => Entry {})
+  for _, feeders in List<Size>.filled_by(joints.size, lane => lane).group_by(lane => joints[lane]) {
+    for rank, lane in feeders { lanes[lane] = Entry { junction: junctions.size, rank } }
+    junctions.push(Junction { feeders, waiting: MinTree(feeders.size) })
+  }
+
+  Schedule { rounds: MinTree(junctions.size + lanes.size), junctions, lanes }
+}
+
+// Removes and returns the first task.
+pub fn Schedule.next(edit self) -> Task? {
+  round = try @rounds.least()
+  slot = try @rounds.first_at_most(round)
+  @rounds.set(slot, none)
+  if slot < @junctions.size {
+    Task { round, action: :review, lane: @junctions[slot].feeders[0] }
+  } else {
+    Task { round, action: :cross, lane: slot - @junctions.size }
+  }
+}
+
+// A lane has one crossing planned at most, and a joint one review, so these replace any other.
+
+pub fn Schedule.plan_crossing(edit self, lane: Size, round: Distance) {
+  @rounds.set(@junctions.size + lane, round)
+}
+
+pub fn Schedule.plan_review(edit self, feeder: Size, round: Distance) {
+  @rounds.set(@lanes[feeder].junction, round)
+}
+
+// Records the length of the item that waits at a lane's exit, or that none does.
+pub fn Schedule.set_waiting(edit self, lane: Size, length: Distance?) {
+  @junctions[@lanes[lane].junction].waiting.set(@lanes[lane].rank, length)
+}
+
+pub fn Schedule.is_awaited(self, feeder: Size) -> Bool {
+  @junctions[@lanes[feeder].junction].waiting.least() is not none
+}
+
+// Plans a crossing for the earliest lane whose item waits for a joint, and needs no more than this
+// room. Says whether there was one.
+pub fn Schedule.wake_first(edit self, feeder: Size, room: Distance, round: Distance) -> Bool {
+  junction = @junctions[@lanes[feeder].junction]
+  rank = junction.waiting.first_at_most(room) else return false
+  lane = junction.feeders[rank]
+  @set_waiting(lane, none)
+  @plan_crossing(lane, round)
+  true
+}
+
+// Puts off a joint's review until items of this total length have crossed from a lane's exit.
+pub fn Schedule.stall(edit self, feeder: Size, lane: Size, length: Length) {
+  // A total that has saturated only brings a review forward, which does no harm.
+  relief = @lanes[lane].relief.saturating_add(length)
+  @lanes[lane].stalls.push(Stall { relief, junction: @lanes[feeder].junction }, ends_sooner)
+}
+
+// Notes that an item has crossed from a lane's exit, and plans the reviews that waited for that.
+pub fn Schedule.relieve(edit self, lane: Size, length: Length, round: Distance) {
+  edit entry = @lanes[lane]
+  entry.relief = entry.relief.saturating_add(length)
+  while entry.stalls.peek() is some(stall) and stall.relief <= entry.relief {
+    @rounds.set(stall.junction, round)
+    entry.stalls.pop(ends_sooner)
+  }
+}
+
+// Forgets what waits at a lane's exit, and what waits for it, so that the next tick starts afresh.
+pub fn Schedule.reset(edit self, lane: Size) {
+  @set_waiting(lane, none)
+  @lanes[lane].relief = 0
+  @lanes[lane].stalls.clear()
+}

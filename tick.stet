@@ -1,0 +1,112 @@
+// Running a tick without visiting each round.
+//
+// Lanes only affect one another when an item crosses, and two advances of a lane equal one. So a
+// lane is left behind until a task needs it, and then catches up in one advance. A review may be
+// planned too early, and find nothing to do, but never too late.
+
+part of network
+
+type Tick<T: Owned> {
+  schedule: Schedule,
+
+  // How many rounds each lane has run.
+  progress: List<Distance>,
+  leaving: List<Leaving<T>> = [],
+}
+
+type Leaving<T: Owned> { round: Int, lane: Size, item: Departed<T> }
+
+fn Tick.new(network: Network<T>) -> Tick<T> {
+  Tick {
+    schedule: Schedule(network.belts.map(belt => belt.joint)),
+    progress: List<Distance>.filled(network.belts.size, 0),
+  }
+}
+
+// Runs every round. All that's left in `tick` afterward is the items that are leaving.
+fn Network.run(edit self, edit tick: Tick<T>) {
+  for number in 0..@belts.size { @plan_arrival(edit tick, number) }
+
+  while tick.schedule.next() is some(task) {
+    joint = @belts[task.lane].joint else continue
+    @catch_up(edit tick, joint.lane, task.round)
+    if task.action == :cross { @try_crossing(edit tick, task.lane, joint, task.round) }
+    @review(edit tick, task.lane, joint, task.round)
+  }
+
+  for number in 0..@belts.size {
+    @catch_up(edit tick, number, @belts[number].speed)
+    tick.progress[number] = 0
+    tick.schedule.reset(number)
+  }
+}
+
+// Advances a lane through the rounds before this one.
+fn Network.catch_up(edit self, edit tick: Tick<T>, number: Size, round: Distance) {
+  edit belt = @belts[number]
+  end = min(round, belt.speed)
+  if end <= tick.progress[number] { return }
+  for item in take belt.lane.advance(end - tick.progress[number], belt.exit) {
+    tick.leaving.push(Leaving { round: end - item.overshoot, lane: number, item })
+  }
+
+  tick.progress[number] = end
+}
+
+// Plans a crossing for when a lane's first item reaches its joined exit, if it's still running
+// then.
+fn Network.plan_arrival(self, edit tick: Tick<T>, number: Size) {
+  belt = @belts[number]
+  if belt.joint is none { return }
+  distance = belt.lane.distance_to_exit() else return
+  if distance < belt.speed - tick.progress[number] {
+    tick.schedule.plan_crossing(number, tick.progress[number] + distance)
+  }
+}
+
+// Takes the item at a running lane's exit across, or else has it wait.
+fn Network.try_crossing(
+  edit self,
+  edit tick: Tick<T>,
+  number: Size,
+  joint: Joint,
+  round: Distance,
+) {
+  if round >= @belts[number].speed { return }
+  @catch_up(edit tick, number, round)
+  length = @belts[number].lane.length_at_exit() else return
+  if not @belts[joint.lane].lane.fits(joint.position - length, length) {
+    tick.schedule.set_waiting(number, length)
+    return
+  }
+
+  @cross(number, joint, length)
+  tick.schedule.relieve(number, length, round)
+  @plan_arrival(edit tick, number)
+
+  // The item may have landed ahead of all the others.
+  if @belts[joint.lane].lane.length_at_exit() is none { @plan_arrival(edit tick, joint.lane) }
+}
+
+// Moves the item at a lane's exit, which has this length, to a joint where it fits.
+fn Network.cross(edit self, number: Size, joint: Joint, length: Length) {
+  edit lane = @belts[number].lane
+  item = lane.remove(lane.length() - 1) else never
+  @belts[joint.lane].lane.insert(joint.position - length, length, item.value) catch _ { never }
+}
+
+// Wakes the first waiting item that fits at a joint, or else plans when to look again. One is
+// enough, since the joint is reviewed again after that item has tried to cross.
+fn Network.review(self, edit tick: Tick<T>, feeder: Size, joint: Joint, round: Distance) {
+  if not tick.schedule.is_awaited(feeder) { return }
+  belt = @belts[joint.lane]
+  if tick.schedule.wake_first(feeder, belt.lane.room_behind(joint.position), round) { return }
+
+  match belt.lane.wait_for_room(joint.position, belt.exit) {
+    :distance(distance) => if distance <= belt.speed - round {
+      tick.schedule.plan_review(feeder, round + distance)
+    }
+    :relief(length) => tick.schedule.stall(feeder, joint.lane, length)
+    :forever => {}
+  }
+}
