@@ -569,3 +569,13 @@ test "an item that stands in a queue is waited for until what holds it gives way
   expect lane.wait_for_room(14, :closed) == :relief(2)
   expect lane.wait_for_room(14, :open) == :distance(2)
 }
+
+test "a queue that stands across gates is held by what's beyond them" {
+  var lane = lane_of("...aaabbbccc")
+  for position in [7, 8, 10] { lane.place_gate(position) }
+  _ = lane.advance(1, :closed)
+  expect lane.wait_for_room(4, :closed) == :relief(1)
+  lane.place_gate(12)
+  _ = lane.advance(1, :closed)
+  expect lane.wait_for_room(4, :open) == :forever
+}

@@ -55,19 +55,9 @@ internal fn Lane.wait_for_room(self, position: Int, exit: Exit) -> Wait {
   front = gap.start
   if front == 0 { return :forever }
   to_pass = position - (front - @row.store.length_at(gap.place))
-
-  gates_ahead = @row.gates.count_ahead_of(front - 1)
-  if gates_ahead > 0 {
-    gate = @row.gates.list[gates_ahead - 1]
-    is_held = gate.head_front == gate.position and @row.is_queued_behind(gate.head, gap.place)
-    return if is_held { :forever } else { :distance(to_pass) }
+  match @row.obstacle_of(gap) {
+    some(:gate) => :forever
+    some(:exit) if exit == :closed => :relief(to_pass)
+    else => :distance(min(to_pass, max(@length() - front, 1)))
   }
-
-  if exit == :closed
-      and @row.store.lead == 0
-      and @row.is_queued_behind(@row.store.first, gap.place) {
-    return :relief(to_pass)
-  }
-
-  :distance(min(to_pass, max(@length() - front, 1)))
 }

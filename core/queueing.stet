@@ -6,20 +6,46 @@ part of row
 // again, and a lane could otherwise gather a queue for every few items.
 const marks_worth_keeping = 2
 
+// What an item touches, by itself or through the items ahead of it.
+pub type Obstacle = gate | exit
+
+// Returns what the item behind a gap stands against, if that's known.
+pub fn Row.obstacle_of(self, gap: Gap) -> Obstacle? {
+  spec rank = @store.layout.rank(gap.place)
+  proved require @is_valid() and @store.has_gap(gap) and rank < @store.size
+  claim if result == :gate {
+    any head in 0..=rank {
+      @gates.is_gate(@store.line.front(head)) and @is_solid(head, rank)
+    }
+  }
+
+  claim if result == :exit { @store.lead == 0 and @is_solid(0, rank) }
+
+  // The items may stand across any number of gates without a front being at one.
+  var reached = gap.place
+  for number in reverse 0..@gates.count_ahead_of(gap.start - 1) {
+    gate = @gates.list[number]
+    if gate.head == @end_of_section(number + 1) { continue }
+    if not @is_queued_behind(gate.head, reached) { return none }
+    if gate.head_front == gate.position { return :gate }
+    reached = gate.head
+  }
+
+  if @store.lead == 0 and @is_queued_behind(@store.first, reached) { :exit } else { none }
+}
+
 // Whether the items from `head` to a place are known to touch each other. They are known to if that
 // held them back in the last advance. This visits the queues between them, and not the items.
-pub fn Row.is_queued_behind(self, head: Place, place: Place) -> Bool {
+fn Row.is_queued_behind(self, head: Place, place: Place) -> Bool {
   spec first = @store.layout.rank(head)
   proved require @is_valid() and @store.layout.has_item(head) and @store.layout.has_item(place)
   proved require head <= place
-  claim if result {
-    every i in first + 1..=@store.layout.rank(place) { @store.line.gap(i) == 0 }
-  }
+  claim if result { @is_solid(first, @store.layout.rank(place)) }
 
   var reached = head, number = @queues.count_ahead_of(head)
   while reached < place {
     invariant @store.layout.has_item(reached) and head <= reached <= place
-    invariant every i in first + 1..=@store.layout.rank(reached) { @store.line.gap(i) == 0 }
+    invariant @is_solid(first, @store.layout.rank(reached))
     decreases place - reached
 
     if not @queues.has_at(number, reached) { return false }
@@ -160,6 +186,11 @@ fn Row.merge_when_due(edit self, number: Size) -> Size {
   @queues.remove(number + 1)
   @queues.replace(number, Queue { ..ahead, end: behind.end, lag })
   number
+}
+
+// Whether there's no gap between the items that have these two ranks.
+pub spec fn Row.is_solid(self, first: Int, last: Int) -> Bool {
+  every i in first + 1..=last { @store.line.gap(i) == 0 }
 }
 
 spec fn Row.has_tops_in_range(self, queue: Queue) -> Bool {

@@ -92,6 +92,11 @@ fn Model.advance(edit self, ticks: Int) -> List<Departure<Int>> {
   departures
 }
 
+fn Model.is_at_rest(self) -> Bool {
+  var later = copy self
+  not later.cross_first(1) and later.advance(1).is_empty() and later == self
+}
+
 // The numbers are small, so that steps often meet. A Pick is taken modulo the number of lanes.
 type Pick = Int where 0 <= it <= 7
 type LaneLength = Int where 1 <= it <= 24
@@ -209,12 +214,12 @@ fn Model.random_join(self, edit rng: Rng) -> Step {
 }
 
 // Generated lists are short, and seldom have several items wait for each other.
-test "they still agree through long runs of heavy traffic" (seed: u32) {
+fn after_heavy_traffic(seed: u32, step_count: Int) -> Pair {
   var rng = random.new(seed), pair = Pair {}
   count = 1 + rng.below(8)
   for _ in 0..count { pair.apply(0, :add(2 + rng.below(23), rng.below(31))) }
   for pick in 0..count { pair.apply(pick, pair.model.random_join(edit rng)) }
-  for _ in 0..200 {
+  for _ in 0..step_count {
     pick = rng.below(count)
     position = rng.below(pair.model.lanes[pick].length + 1)
     step: Step = match rng.below(24) {
@@ -231,4 +236,57 @@ test "they still agree through long runs of heavy traffic" (seed: u32) {
 
     pair.apply(pick, step)
   }
+
+  pair
+}
+
+test "they still agree through long runs of heavy traffic" (seed: u32) {
+  _ = after_heavy_traffic(seed, 200)
+}
+
+// This would never end if a waiting item kept being looked at once everything stood still.
+test "a network that comes to rest gets there at the highest speed" (seed: u32) {
+  var pair = after_heavy_traffic(seed, 60)
+  for number in 0..pair.model.lanes.size {
+    if pair.model.lanes[number].speed > 0 {
+      pair.model.lanes[number].speed = 1
+      pair.real.set_speed(LaneId(number), Int.max_value())
+    }
+  }
+
+  expected = pair.model.advance(150).map(item => Departure { ..item, tick: 1 })
+  if not pair.model.is_at_rest() { return }
+  expect pair.real.advance(1) == expected
+  expect_same(pair.real, pair.model)
+}
+
+// An item leaves one unit after it touches an open exit, so finer units may change the outcome.
+test "the same network in fine units takes no longer, and keeps its items" (seed: u32) {
+  scale = 1_000_000_000_000
+  model = after_heavy_traffic(seed, 60).model
+  var fine = Network<Int>.new()
+  for each in model.lanes {
+    id = fine.add(Lane(each.length * scale), each.speed * scale)
+    for parcel in each.parcels {
+      fine.insert(id, parcel.start * scale, (parcel.end - parcel.start) * scale, parcel.id)
+    }
+
+    for gate in each.gates { fine.place_gate(id, gate * scale) }
+  }
+
+  for number, each in model.lanes {
+    match each.outlet {
+      :joined(to, position) => fine.join(LaneId(number), LaneId(to), position * scale)
+      :open => fine.set_exit(LaneId(number), :open)
+      :closed => {}
+    }
+  }
+
+  var ids = fine.advance(5).map(item => item.value)
+  for number in 0..model.lanes.size {
+    for item in fine.lane(LaneId(number)).items() { ids.push(item.value) }
+  }
+
+  expect ids.sorted()
+    == model.lanes.flat_map(each => each.parcels.map(parcel => parcel.id)).sorted()
 }
