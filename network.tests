@@ -214,3 +214,84 @@ test "fine units take no longer" {
   _ = plant.advance(1)
   expect shown(plant, b) == "p {k + 4}..{k + 9}, q {k - 1}..{k + 4}"
 }
+
+test "a wait takes no time when a loop is jammed, or a queue stands across a gate" {
+  var plant = Network<Char>.new()
+  a = plant.add(lane_of(4, [('p', 2, 4), ('q', 1, 2), ('r', 0, 1)]), k)
+  b = plant.add(lane_of(3, [('x', 2, 3), ('y', 0, 2)]), k)
+  plant.join(a, b, 2)
+  plant.join(b, a, 1)
+  if each(false, true) { plant.place_gate(a, 3) }
+  expect plant.advance(3).is_empty() and plant.jam(a) == :occupied and plant.jam(b) == :occupied
+}
+
+test "lengths and speeds can be as large as an Int" {
+  most = Int.max_value()
+  var plant = Network<Char>.new()
+  a = plant.add(lane_of(most, [('p', 1, most), ('q', 0, 1)]), most)
+  b = plant.add(lane_of(most), most)
+  c = plant.add(lane_of(most, [('r', 0, most)]), most)
+  for id in [a, c] { plant.join(id, b, most - 1) }
+  plant.set_exit(b, :open)
+  expect plant.advance(2).map(item => (item.value, item.tick)) == [('p', 1), ('q', 2)]
+  expect plant.jam(c) == :off_lane and Network<Char>.new().advance(most).is_empty()
+}
+
+// The rest of these would run out of time if an advance took time for `many` times `many` things.
+const many = 30_000
+
+// Returns a lane that has `many` items of length 1, packed against its exit.
+fn packed_lane(length: Length) -> Lane<Int> {
+  var lane = Lane<Int>.new(length)
+  for id in 0..many { lane.insert(length - 1 - id, 1, id) }
+  lane
+}
+
+// Adds a lane whose one item waits to cross.
+fn add_feeder(
+  edit plant: Network<Int>,
+  to: LaneId,
+  position: Int,
+  length: Length,
+  value: Int,
+) -> ignorable LaneId {
+  id = plant.add(Lane(length), k)
+  plant.insert(id, 0, length, value)
+  plant.join(id, to, position)
+  id
+}
+
+test "a crossing doesn't visit the other lanes, even those that wait for the same joint" {
+  var plant = Network<Int>.new()
+  trunk = plant.add(Lane(100), k)
+  plant.set_exit(trunk, :open)
+  for id in 0..many { add_feeder(edit plant, trunk, 10, 5, id) }
+  expect plant.advance(1).map(item => item.value) == List.filled_by(many, id => id)
+}
+
+test "a wait doesn't visit the items that are in the way, or the queue ahead of them" {
+  var plant = Network<Int>.new()
+  trunk = plant.add(packed_lane(many), each(0, k))
+  feeder = add_feeder(edit plant, trunk, many / 2, many / 2, -1)
+  expect plant.advance(10 * many).is_empty() and plant.jam(feeder) == :occupied
+}
+
+test "a crossing doesn't visit each joint that the queue behind it blocks" {
+  var plant = Network<Int>.new()
+  long = 2 * many
+  pitch = 10 * long
+  trunk = plant.add(packed_lane(many * long + many), many * pitch)
+  for i in reverse 0..many {
+    plant.insert(trunk, i * long, long, -1)
+    add_feeder(edit plant, trunk, (i + 1) * long, 1, -1)
+  }
+
+  // The trunk creeps, since only one of its short items fits between each two of these. It stops
+  // before a long one can cross, so no item passes a joint on it.
+  drain = plant.add(Lane((many + 1) * pitch), k)
+  for i in reverse 0..many { plant.insert(drain, i * pitch + 1, pitch - 1, -2) }
+  plant.set_exit(drain, :open)
+  plant.join(trunk, drain, many * pitch)
+  expect plant.advance(1).map(item => item.value)
+    == List.filled_by(2 * many, i => if i % 2 == 0 { -2 } else { i / 2 })
+}
