@@ -24,6 +24,7 @@ internal fn Lane.distance_to_exit(self) -> Distance? {
   claim (result is not none) == (@size() > 0 and not @has_gate_in(@end_of(0), @length() + 1))
   claim if result is some(distance) { distance == @length() - @end_of(0) }
 
+  prove every gate in @row.gates.list { @is_gate(gate.position) }
   if @row.has_item_past_every_gate() { @row.store.lead } else { none }
 }
 

@@ -16,6 +16,9 @@ pub type LaneId = distinct Int
 pub type Ticks = Int where it >= 0
 
 pub type Network<T: Owned> { belts: List<Belt<T>> }
+  claim every belt in @belts {
+    if belt.joint is some(joint) { belt.exit == :closed and is_on_a_lane(joint, @belts) }
+  }
 
 // A joined exit is closed too, since it holds items in the same way.
 type Belt<T: Owned> { lane: Lane<T>, speed: Distance, exit: Exit = :closed, joint: Joint? = none }
@@ -133,4 +136,26 @@ pub fn Network.remove_gate(edit self, id: LaneId, position: Int) -> ignorable Bo
   require @has(id)
 
   @belts[Int(id)].lane.remove_gate(position)
+}
+
+// The terms that the claims are written in.
+
+spec fn is_on_a_lane<T: Owned>(joint: Joint, belts: [Belt<T>]) -> Bool {
+  joint.lane < belts.size and 0 < joint.position < belts[joint.lane].lane.length()
+}
+
+spec fn Network.leads_to(self, number: Int, joint: Joint) -> Bool {
+  0 <= number < @belts.size and @belts[number].joint == joint
+}
+
+// Whether the lanes, with their lengths, gates, speeds and exits, are as they were before.
+pub spec fn Network.has_same_layout(self, before: Network<T>) -> Bool {
+  @belts.size == before.belts.size and every n, belt in @belts {
+    was = before.belts[n]
+    belt.speed == was.speed
+      and belt.exit == was.exit
+      and belt.joint == was.joint
+      and belt.lane.length() == was.lane.length()
+      and belt.lane.has_same_gates(was.lane)
+  }
 }

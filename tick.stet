@@ -17,6 +17,8 @@ type Tick<T: Owned> {
 type Leaving<T: Owned> { round: Int, lane: Size, item: Departed<T> }
 
 fn Tick.new(network: Network<T>) -> Tick<T> {
+  claim result.is_for(network)
+
   Tick {
     schedule: Schedule(network.belts.map(belt => belt.joint)),
     progress: List<Distance>.filled(network.belts.size, 0),
@@ -25,6 +27,9 @@ fn Tick.new(network: Network<T>) -> Tick<T> {
 
 // Runs every round. All that's left in `tick` afterward is the items that are leaving.
 fn Network.run(edit self, edit tick: Tick<T>) {
+  proved require tick.is_for(self)
+  claim tick.is_for(self)
+
   for number in 0..@belts.size { @plan_arrival(edit tick, number) }
 
   while tick.schedule.next() is some(task) {
@@ -43,6 +48,9 @@ fn Network.run(edit self, edit tick: Tick<T>) {
 
 // Advances a lane through the rounds before this one.
 fn Network.catch_up(edit self, edit tick: Tick<T>, number: Size, round: Distance) {
+  proved require tick.is_for(self) and number < @belts.size
+  claim tick.is_for(self) and @has_same_layout(old self)
+
   edit belt = @belts[number]
   end = min(round, belt.speed)
   if end <= tick.progress[number] { return }
@@ -56,6 +64,9 @@ fn Network.catch_up(edit self, edit tick: Tick<T>, number: Size, round: Distance
 // Plans a crossing for when a lane's first item reaches its joined exit, if it's still running
 // then.
 fn Network.plan_arrival(self, edit tick: Tick<T>, number: Size) {
+  proved require tick.is_for(self) and number < @belts.size
+  claim tick.is_for(self)
+
   belt = @belts[number]
   if belt.joint is none { return }
   distance = belt.lane.distance_to_exit() else return
@@ -72,15 +83,17 @@ fn Network.try_crossing(
   joint: Joint,
   round: Distance,
 ) {
+  proved require tick.is_for(self) and @leads_to(number, joint)
+  claim tick.is_for(self) and @has_same_layout(old self)
+
   if round >= @belts[number].speed { return }
   @catch_up(edit tick, number, round)
   length = @belts[number].lane.length_at_exit() else return
-  if not @belts[joint.lane].lane.fits(joint.position - length, length) {
+  if not @cross(number, joint) {
     tick.schedule.set_waiting(number, length)
     return
   }
 
-  @cross(number, joint, length)
   tick.schedule.relieve(number, length, round)
   @plan_arrival(edit tick, number)
 
@@ -88,16 +101,27 @@ fn Network.try_crossing(
   if @belts[joint.lane].lane.length_at_exit() is none { @plan_arrival(edit tick, joint.lane) }
 }
 
-// Moves the item at a lane's exit, which has this length, to a joint where it fits.
-fn Network.cross(edit self, number: Size, joint: Joint, length: Length) {
+// Moves the item that touches a lane's exit to its joint if it fits, and says whether it did.
+fn Network.cross(edit self, number: Size, joint: Joint) -> Bool {
+  proved require @leads_to(number, joint)
+  claim @has_same_layout(old self)
+
+  length = @belts[number].lane.length_at_exit() else return false
+  start = joint.position - length
+  if not @belts[joint.lane].lane.fits(start, length) { return false }
+
   edit lane = @belts[number].lane
   item = lane.remove(lane.length() - 1) else never
-  @belts[joint.lane].lane.insert(joint.position - length, length, item.value) catch _ { never }
+  @belts[joint.lane].lane.insert(start, length, item.value) catch _ { never }
+  true
 }
 
 // Wakes the first waiting item that fits at a joint, or else plans when to look again. One is
 // enough, since the joint is reviewed again after that item has tried to cross.
 fn Network.review(self, edit tick: Tick<T>, feeder: Size, joint: Joint, round: Distance) {
+  proved require tick.is_for(self) and @leads_to(feeder, joint)
+  claim tick.is_for(self)
+
   if not tick.schedule.is_awaited(feeder) { return }
   belt = @belts[joint.lane]
   if tick.schedule.wake_first(feeder, belt.lane.room_behind(joint.position), round) { return }
@@ -109,4 +133,8 @@ fn Network.review(self, edit tick: Tick<T>, feeder: Size, joint: Joint, round: D
     :relief(length) => tick.schedule.stall(feeder, joint.lane, length)
     :forever => {}
   }
+}
+
+spec fn Tick.is_for(self, network: Network<T>) -> Bool {
+  @schedule.lane_count() == network.belts.size and @progress.size == network.belts.size
 }

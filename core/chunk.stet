@@ -73,6 +73,8 @@ pub inline fn Chunk.prefetch(self, slot: Size) {
 }
 
 inline fn Chunk.number(self, index: Int) -> Distance {
+  proved require 0 <= index < 2 * capacity
+
   if @wide is some(wide) { wide[index] } else { @narrow[index] }
 }
 

@@ -10,6 +10,8 @@ const empty = u64.max_value()
 // 2n + 1, and node 0 isn't used.
 pub type MinTree { pub readonly size: Size, nodes: List<u64> }
   claim @nodes.size % 2 == 0 and @nodes.size >= 2 * max(@size, 1)
+  claim every node in 1..@nodes.size / 2 { is_lesser_child(@nodes, node) }
+  claim every node in @nodes.size / 2 + @size..@nodes.size { @nodes[node] == empty }
 
 pub fn MinTree.new(size: Size) -> MinTree {
   claim result.size == size
@@ -25,6 +27,11 @@ pub fn MinTree.set(edit self, slot: Size, distance: Distance?) {
 
   var node = @nodes.size / 2 + slot, least = distance.map(value => u64(value)) else empty
   while node > 0 and @nodes[node] != least {
+    invariant every other in 1..@nodes.size / 2 { other == node or is_lesser_child(@nodes, other) }
+    invariant if 0 < node < @nodes.size / 2 { least == min(@nodes[2 * node], @nodes[2 * node + 1]) }
+    invariant every other in @nodes.size / 2 + @size..@nodes.size { @nodes[other] == empty }
+    invariant 0 <= node < @nodes.size / 2 + @size
+
     @nodes[node] = least
     node /= 2
     least = min(@nodes[2 * node], @nodes[2 * node + 1])
@@ -39,6 +46,15 @@ pub fn MinTree.first_at_most(self, limit: Distance) -> Size? {
 
   if @nodes[1] > u64(limit) { return none }
   var node = 1
-  while node < @nodes.size / 2 { node = 2 * node + Int(@nodes[2 * node] > u64(limit)) }
+  while node < @nodes.size / 2 {
+    invariant 0 < node < @nodes.size and @nodes[node] <= u64(limit)
+
+    node = 2 * node + Int(@nodes[2 * node] > u64(limit))
+  }
+
   node - @nodes.size / 2
+}
+
+spec fn is_lesser_child(nodes: [u64], node: Int) -> Bool {
+  0 < node < nodes.size / 2 and nodes[node] == min(nodes[2 * node], nodes[2 * node + 1])
 }

@@ -23,10 +23,16 @@ pub fn Row.obstacle_of(self, gap: Gap) -> Obstacle? {
 
   // The items may stand across any number of gates without a front being at one.
   var reached = gap.place
+  proof heads_are_in_order(@gates, @store.layout, @store.line)
   for number in reverse 0..@gates.count_ahead_of(gap.start - 1) {
+    invariant @store.layout.has_item(reached) and reached <= gap.place
+    invariant @is_solid(@store.layout.rank(reached), rank)
+
     gate = @gates.list[number]
     if gate.head == @end_of_section(number + 1) { continue }
     if not @is_queued_behind(gate.head, reached) { return none }
+    prove @is_solid(@store.layout.rank(gate.head), rank) and @gates.is_gate(gate.position)
+    prove gate.head_front == @store.line.front(@store.layout.rank(gate.head))
     if gate.head_front == gate.position { return :gate }
     reached = gate.head
   }

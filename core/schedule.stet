@@ -22,14 +22,17 @@ pub type Schedule {
   junctions: List<Junction>,
   lanes: List<Entry>,
 }
+  claim @rounds.size == @junctions.size + @lanes.size
+  claim every junction in @junctions { junction.is_valid(@lanes.size) }
+  claim every entry in @lanes { entry.is_valid(@junctions) }
 
 // The lanes that feed one joint, in order, and the length of the item that waits on each.
 type Junction { feeders: List<Size>, waiting: MinTree }
 
 type Entry {
   // The junction that the lane feeds, and its rank among the feeders.
-  junction: Size = 0,
-  rank: Size = 0,
+  junction: Size,
+  rank: Size,
 
   // The total length that has crossed from its exit, and the joints that the queue there blocks.
   relief: Distance = 0,
@@ -43,17 +46,36 @@ fn ends_sooner(a: Stall, b: Stall) -> Bool { a.relief < b.relief }
 
 // Takes each lane's joint. The lanes that have none share a junction, where nothing ever waits.
 pub fn Schedule.new(joints: [Joint?]) -> Schedule {
-  var junctions = List<Junction>(), lanes = joints.map(_ => Entry {})
-  for _, feeders in List<Size>.filled_by(joints.size, lane => lane).group_by(lane => joints[lane]) {
-    for rank, lane in feeders { lanes[lane] = Entry { junction: junctions.size, rank } }
-    junctions.push(Junction { feeders, waiting: MinTree(feeders.size) })
+  claim result.lane_count() == joints.size
+
+  var numbers = Map<Joint?, Size>(), groups = List<List<Size>>(), lanes = List<Entry>()
+  for lane, joint in joints {
+    invariant lanes.size == lane and groups.size <= lane
+    invariant every _, number in numbers { number < groups.size }
+    invariant every group in groups {
+      group.size > 0 and every feeder in group { feeder < lane }
+    }
+
+    invariant every entry in lanes {
+      entry.junction < groups.size
+        and entry.rank < groups[entry.junction].size
+        and entry.stalls.size == 0
+    }
+
+    junction: Size = numbers.get_or_insert(joint, groups.size)
+    if junction == groups.size { groups.push([]) }
+    lanes.push(Entry { junction, rank: groups[junction].size })
+    groups[junction].push(lane)
   }
 
+  junctions = groups.map(feeders => Junction { feeders, waiting: MinTree(feeders.size) })
   Schedule { rounds: MinTree(junctions.size + lanes.size), junctions, lanes }
 }
 
 // Removes and returns the first task.
 pub fn Schedule.next(edit self) -> Task? {
+  claim if result is some(task) { task.lane < @lane_count() }
+
   round = try @rounds.least()
   slot = try @rounds.first_at_most(round)
   @rounds.set(slot, none)
@@ -67,25 +89,35 @@ pub fn Schedule.next(edit self) -> Task? {
 // A lane has one crossing planned at most, and a joint one review, so these replace any other.
 
 pub fn Schedule.plan_crossing(edit self, lane: Size, round: Distance) {
+  proved require lane < @lane_count()
+
   @rounds.set(@junctions.size + lane, round)
 }
 
 pub fn Schedule.plan_review(edit self, feeder: Size, round: Distance) {
+  proved require feeder < @lane_count()
+
   @rounds.set(@lanes[feeder].junction, round)
 }
 
 // Records the length of the item that waits at a lane's exit, or that none does.
 pub fn Schedule.set_waiting(edit self, lane: Size, length: Distance?) {
+  proved require lane < @lane_count()
+
   @junctions[@lanes[lane].junction].waiting.set(@lanes[lane].rank, length)
 }
 
 pub fn Schedule.is_awaited(self, feeder: Size) -> Bool {
+  proved require feeder < @lane_count()
+
   @junctions[@lanes[feeder].junction].waiting.least() is not none
 }
 
 // Plans a crossing for the earliest lane whose item waits for a joint, and needs no more than this
 // room. Says whether there was one.
 pub fn Schedule.wake_first(edit self, feeder: Size, room: Distance, round: Distance) -> Bool {
+  proved require feeder < @lane_count()
+
   junction = @junctions[@lanes[feeder].junction]
   rank = junction.waiting.first_at_most(room) else return false
   lane = junction.feeders[rank]
@@ -96,6 +128,8 @@ pub fn Schedule.wake_first(edit self, feeder: Size, room: Distance, round: Dista
 
 // Puts off a joint's review until items of this total length have crossed from a lane's exit.
 pub fn Schedule.stall(edit self, feeder: Size, lane: Size, length: Length) {
+  proved require max(feeder, lane) < @lane_count()
+
   // A total that has saturated only brings a review forward, which does no harm.
   relief = @lanes[lane].relief.saturating_add(length)
   @lanes[lane].stalls.push(Stall { relief, junction: @lanes[feeder].junction }, ends_sooner)
@@ -103,6 +137,8 @@ pub fn Schedule.stall(edit self, feeder: Size, lane: Size, length: Length) {
 
 // Notes that an item has crossed from a lane's exit, and plans the reviews that waited for that.
 pub fn Schedule.relieve(edit self, lane: Size, length: Length, round: Distance) {
+  proved require lane < @lane_count()
+
   edit entry = @lanes[lane]
   entry.relief = entry.relief.saturating_add(length)
   while entry.stalls.peek() is some(stall) and stall.relief <= entry.relief {
@@ -113,7 +149,23 @@ pub fn Schedule.relieve(edit self, lane: Size, length: Length, round: Distance) 
 
 // Forgets what waits at a lane's exit, and what waits for it, so that the next tick starts afresh.
 pub fn Schedule.reset(edit self, lane: Size) {
+  proved require lane < @lane_count()
+
   @set_waiting(lane, none)
   @lanes[lane].relief = 0
   @lanes[lane].stalls.clear()
+}
+
+// The terms that the claims are written in.
+
+pub spec fn Schedule.lane_count(self) -> Int { @lanes.size }
+
+spec fn Junction.is_valid(self, lane_count: Int) -> Bool {
+  @waiting.size == @feeders.size > 0 and every lane in @feeders { lane < lane_count }
+}
+
+spec fn Entry.is_valid(self, junctions: [Junction]) -> Bool {
+  @junction < junctions.size
+    and @rank < junctions[@junction].feeders.size
+    and every stall in @stalls.items() { stall.junction < junctions.size }
 }
