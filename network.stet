@@ -5,7 +5,7 @@ pub module
 
 must not panic
 
-part tick
+part tallies, tick
 
 import ./core/schedule { Joint, Schedule }
 import ./lane { Departed, Distance, Exit, Lane, Length, Refusal, Removed }
@@ -67,6 +67,8 @@ pub fn Network.set_exit(edit self, id: LaneId, exit: Exit) {
 // lane's ends, this fails and changes nothing.
 pub fn Network.join(edit self, from: LaneId, to: LaneId, position: Int) fails Refusal {
   require @has(from) and @has(to)
+  claim succeeds == (0 < position < @belts[Int(to)].lane.length())
+  claim if fails reason { reason == :off_lane and identical(self, old self) }
 
   if position <= 0 or position >= @lane(to).length() { fail :off_lane }
   @belts[Int(from)].exit = :closed
@@ -78,6 +80,19 @@ pub fn Network.join(edit self, from: LaneId, to: LaneId, position: Int) fails Re
 pub fn Network.jam(self, id: LaneId) -> Refusal? {
   require @has(id)
 
+  spec from = @belts[Int(id)].lane
+  claim if @belts[Int(id)].joint is some(to)
+      and from.size() > 0
+      and from.end_of(0) == from.length() {
+    start = to.position - (from.end_of(0) - from.start_of(0))
+    match result {
+      some(reason) => @belts[to.lane].lane.is_refused_as(reason, start, to.position)
+      none => @belts[to.lane].lane.is_free(start, to.position)
+    }
+  } else {
+    result is none
+  }
+
   joint = try @belts[Int(id)].joint
   length = try @lane(id).length_at_exit()
   @belts[joint.lane].lane.refusal(joint.position - length, length)
@@ -86,20 +101,21 @@ pub fn Network.jam(self, id: LaneId) -> Refusal? {
 // Runs every lane for a number of ticks. Returns the items that left by open exits, in the order
 // that they left. Of those that left together, the one from the earliest added lane is first.
 pub fn Network.advance(edit self, ticks: Ticks) -> List<Departure<T>> {
+  claim @has_same_layout(old self)
+  claim every value: T, length: Int {
+    @tally(value, length) + tally_of(result, value, length) == (old self).tally(value, length)
+  }
+
   if ticks == 0 or @belts.is_empty() { return [] }
   var departures = List<Departure<T>>(), tick = Tick(self)
   for done in 0..ticks {
-    @run(edit tick)
-    tick.leaving.sort_by(each => (each.round, each.lane))
-    for each in take replace(edit tick.leaving, []) {
-      Leaving { lane, item, .. } = take each
-      departures.push(Departure {
-        length: item.length,
-        value: item.value,
-        lane: LaneId(lane),
-        tick: done + 1,
-      })
+    invariant tick.is_for(self) and tick.leaving.is_empty() and @has_same_layout(old self)
+    invariant every value: T, length: Int {
+      @tally(value, length) + tally_of(departures, value, length) == (old self).tally(value, length)
     }
+
+    @run(edit tick)
+    tick.report(done + 1, edit departures)
   }
 
   departures

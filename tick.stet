@@ -17,7 +17,7 @@ type Tick<T: Owned> {
 type Leaving<T: Owned> { round: Int, lane: Size, item: Departed<T> }
 
 fn Tick.new(network: Network<T>) -> Tick<T> {
-  claim result.is_for(network)
+  claim result.is_for(network) and result.leaving.is_empty()
 
   Tick {
     schedule: Schedule(network.belts.map(belt => belt.joint)),
@@ -28,11 +28,13 @@ fn Tick.new(network: Network<T>) -> Tick<T> {
 // Runs every round. All that's left in `tick` afterward is the items that are leaving.
 fn Network.run(edit self, edit tick: Tick<T>) {
   proved require tick.is_for(self)
-  claim tick.is_for(self)
+  claim @keeps_items(tick, old self, old tick)
 
   for number in 0..@belts.size { @plan_arrival(edit tick, number) }
 
   while tick.schedule.next() is some(task) {
+    invariant @keeps_items(tick, old self, old tick)
+
     joint = @belts[task.lane].joint else continue
     @catch_up(edit tick, joint.lane, task.round)
     if task.action == :cross { @try_crossing(edit tick, task.lane, joint, task.round) }
@@ -40,21 +42,60 @@ fn Network.run(edit self, edit tick: Tick<T>) {
   }
 
   for number in 0..@belts.size {
+    invariant @keeps_items(tick, old self, old tick)
+
     @catch_up(edit tick, number, @belts[number].speed)
     tick.progress[number] = 0
     tick.schedule.reset(number)
   }
 }
 
+// Moves the items that are leaving to a list, in the order that they left.
+fn Tick.report(edit self, number: Ticks, edit departures: List<Departure<T>>) {
+  claim @leaving.is_empty()
+  claim every value: T, length: Int {
+    tally_of(departures, value, length)
+      == tally_of(old departures, value, length) + tally_leaving(old @leaving, value, length)
+  }
+
+  var leaving = replace(edit @leaving, [])
+  leaving.sort_by(each => (each.round, each.lane))
+  spec sorted = leaving
+  for done, each in take leaving {
+    invariant every value: T, length: Int {
+      tally_of(departures, value, length)
+        == tally_of(old departures, value, length) + tally_leaving(sorted[..done], value, length)
+    }
+
+    Leaving { lane, item, .. } = take each
+    departures.push(Departure {
+      length: item.length,
+      value: item.value,
+      lane: LaneId(lane),
+      tick: number,
+    })
+  }
+}
+
 // Advances a lane through the rounds before this one.
 fn Network.catch_up(edit self, edit tick: Tick<T>, number: Size, round: Distance) {
   proved require tick.is_for(self) and number < @belts.size
-  claim tick.is_for(self) and @has_same_layout(old self)
+  claim @keeps_items(tick, old self, old tick)
 
   edit belt = @belts[number]
   end = min(round, belt.speed)
   if end <= tick.progress[number] { return }
-  for item in take belt.lane.advance(end - tick.progress[number], belt.exit) {
+  distance = end - tick.progress[number]
+  departed = belt.lane.advance(distance, belt.exit)
+  proof advancing_keeps_tallies(old self, self, number, departed, distance)
+  spec all = departed
+  for done, item in take departed {
+    invariant every value: T, length: Int {
+      tally_leaving(tick.leaving, value, length)
+        == tally_leaving(old tick.leaving, value, length)
+          + tally_departed(all[..done], value, length)
+    }
+
     tick.leaving.push(Leaving { round: end - item.overshoot, lane: number, item })
   }
 
@@ -84,7 +125,7 @@ fn Network.try_crossing(
   round: Distance,
 ) {
   proved require tick.is_for(self) and @leads_to(number, joint)
-  claim tick.is_for(self) and @has_same_layout(old self)
+  claim @keeps_items(tick, old self, old tick)
 
   if round >= @belts[number].speed { return }
   @catch_up(edit tick, number, round)
@@ -105,6 +146,7 @@ fn Network.try_crossing(
 fn Network.cross(edit self, number: Size, joint: Joint) -> Bool {
   proved require @leads_to(number, joint)
   claim @has_same_layout(old self)
+  claim every value: T, length: Int { @tally(value, length) == (old self).tally(value, length) }
 
   length = @belts[number].lane.length_at_exit() else return false
   start = joint.position - length
@@ -112,7 +154,11 @@ fn Network.cross(edit self, number: Size, joint: Joint) -> Bool {
 
   edit lane = @belts[number].lane
   item = lane.remove(lane.length() - 1) else never
+  spec between = self
+  spec carried = item.value
+  proof gaining_adds_one(between, old self, number, item.start, item.end, carried)
   @belts[joint.lane].lane.insert(start, length, item.value) catch _ { never }
+  proof gaining_adds_one(between, self, joint.lane, start, joint.position, carried)
   true
 }
 
