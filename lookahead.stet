@@ -51,6 +51,9 @@ internal type Wait =
 // has gone from the exit.
 internal fn Lane.wait_for_room(self, position: Int, exit: Exit) -> Wait {
   require 0 < position < @length()
+  claim every i in 0..@size() {
+    if @start_of(i) < position <= @limit_of(i) { @is_wait_for(result, i, position, exit) }
+  }
 
   gap = @row.locate(position - 1)
   front = gap.start
@@ -62,3 +65,17 @@ internal fn Lane.wait_for_room(self, position: Int, exit: Exit) -> Wait {
     else => :distance(min(to_pass, max(@length() - front, 1)))
   }
 }
+
+// Whether an item can neither pass a position nor go from the exit before a wait is over.
+internal spec fn Lane.is_wait_for(self, wait: Wait, index: Int, position: Int, exit: Exit) -> Bool {
+  to_pass = position - @start_of(index)
+  match wait {
+    :distance(distance) => distance <= min(to_pass, max(@length() - @end_of(index), 1))
+    :relief(length) =>
+      length == to_pass and exit == :closed and @end_of(0) == @length() and @is_solid(0, index)
+    :forever => any head in 0..=index { @is_gate(@end_of(head)) and @is_solid(head, index) }
+  }
+}
+
+// Whether there's no gap between two items.
+internal spec fn Lane.is_solid(self, first: Int, last: Int) -> Bool { @row.is_solid(first, last) }

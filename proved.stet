@@ -1,5 +1,5 @@
 // Laws that can't be claims on one of the lane's methods. This file is only here for its proofs.
-import ./lane { Distance, Exit, Lane, items_never_overlap }
+import ./lane { Distance, Exit, Lane, Length, items_never_overlap }
 
 // No items overlap, and lengths plus gaps are the lane's length, in just what a caller can see.
 pub fn listed_items_fit_the_lane(lane: Lane<Int>) -> ProofOnly<Bool> {
@@ -87,6 +87,85 @@ pub fn two_steps_equal_one(
       })
       and every i in 0..late.size { all[early.size + i] == late[i] },
   )
+}
+
+// A network skips the rounds until a wait is over. An item that didn't fit fits in none of those.
+pub fn waiting_misses_no_room(
+  start: Lane<Int>,
+  position: Int,
+  length: Length,
+  distance: Distance,
+  exit: Exit,
+) -> ProofOnly<Bool> {
+  require 0 < position < start.length()
+  claim result
+
+  wait = start.wait_for_room(position, exit)
+  if wait is :distance(needed) and distance >= needed { return proof_only(true) }
+  var later = copy start
+  _ = later.advance(distance, exit)
+
+  proof items_never_overlap(start)
+  prove every i in 0..start.size() {
+    if start.start_of(i) < position <= start.limit_of(i)
+        and start.overlaps(i, position - length, position) {
+      not later.is_vacant(position - length, position)
+    }
+  } by {
+    left = start.size() - later.size()
+    prove every head in 0..=i { stays_if_held(start, later, exit, head, i) } by {
+      held_items_stay(start, later, distance, exit, head, i)
+    }
+
+    prove i >= left and later.has_carried(i - left, start, i, distance)
+    prove later.overlaps(i - left, position - length, position)
+  }
+
+  proof first_overlap_exists(start, position - length, position, start.size())
+  proof_only(
+    start.is_free(position - length, position) or not later.is_free(position - length, position)
+  )
+}
+
+// If any of the first few items overlaps start..end, so does the first whose rear is short of
+// `end`.
+proof fn first_overlap_exists(lane: Lane<Int>, start: Int, end: Int, count: Int) {
+  require 0 <= count <= lane.size(), end <= lane.length()
+  claim (every i in 0..count { not lane.overlaps(i, start, end) })
+    or any i in 0..count { end <= lane.limit_of(i) and lane.overlaps(i, start, end) }
+  decreases count
+
+  if count > 0 { first_overlap_exists(lane, start, end, count - 1) }
+}
+
+spec fn stays_if_held(start: Lane<Int>, end: Lane<Int>, exit: Exit, head: Int, index: Int) -> Bool {
+  left = start.size() - end.size()
+  front = start.end_of(head)
+  if start.is_solid(head, index)
+      and (start.is_gate(front) or (exit == :closed and front == start.length())) {
+    index >= left and end.end_of(index - left) == start.end_of(index)
+  }
+}
+
+proof fn held_items_stay(
+  start: Lane<Int>,
+  end: Lane<Int>,
+  distance: Int,
+  exit: Exit,
+  head: Int,
+  index: Int,
+) {
+  require end.has_advanced(start, distance, exit), 0 <= head <= index < start.size()
+  claim stays_if_held(start, end, exit, head, index)
+  decreases index
+
+  left = start.size() - end.size()
+  items_never_overlap(end)
+  prove index < left or end.has_carried(index - left, start, index, distance)
+  if index > head {
+    held_items_stay(start, end, distance, exit, head, index - 1)
+    prove index - 1 < left or end.has_carried(index - 1 - left, start, index - 1, distance)
+  }
 }
 
 proof fn advances_add_up(
