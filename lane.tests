@@ -112,7 +112,7 @@ test "a queue leaves in order, at the lane's speed" {
   expect picture_of(lane) == "........ab"
 }
 
-// This is the README's way to join two lanes. The next one begins `longest` before this one's exit.
+// The next lane begins `longest` before this one's exit.
 test "items that are handed to a next lane by their overshoot keep their spacing" (seed: u32) {
   longest = 6
   var rng = random.new(seed), belt = Lane<Int>.new(60), next = Lane<Int>.new(200)

@@ -186,6 +186,20 @@ test "a crossing makes room for an earlier lane's item before a later one's" {
   expect [a, b, c, d].map(id => shown(plant, id)) == ["", "a 1..3", "c 0..2", "b 0..4"]
 }
 
+test "the README's merge backs up, and then drains" {
+  var plant = Network<Char>.new()
+  trunk = plant.add(lane_of(6), 2)
+  north = plant.add(lane_of(10, [('c', 7, 10), ('b', 4, 7)]), 3)
+  south = plant.add(lane_of(10, [('s', 7, 10), ('d', 0, 3)]), 1)
+  for feeder in [north, south] { plant.join(feeder, trunk, 3) }
+  _ = plant.advance(10)
+  expect shown(plant, south) == "s 7..10, d 4..7" and plant.jam(south) == :occupied
+
+  plant.set_exit(trunk, :open)
+  departures = plant.advance(10).map(item => (item.value, item.tick))
+  expect departures == [('c', 1), ('b', 2), ('s', 4), ('d', 7)]
+}
+
 unique type Ticket { number: Int }
 
 test "a value that can't be copied crosses a joint" {

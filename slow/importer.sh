@@ -14,6 +14,7 @@ if grep panic ../added; then exit 1; fi
 
 cat > src/main.stet <<'END'
 import local/lane { Lane }
+import local/lane/network { Network }
 
 unique type Parcel { name: Text, weight: F64 }
 
@@ -27,6 +28,16 @@ fn main() {
   for item in belt.advance(8, :open) { Console.print("{item.value.name} left") }
   for item in belt.items() { Console.print("{item.value.name} is on {item.start}..{item.end}") }
   Console.print("{belt.gaps()} {belt.gates()} {belt.fits(0, 3)} {belt.has_gate(4)}")
+
+  var plant = Network<Parcel>.new()
+  feeder = plant.add(belt, 7)
+  trunk = plant.add(Lane(5), 2)
+  plant.join(feeder, trunk, 3)
+  plant.remove_gate(feeder, 9)
+  _ = plant.advance(3)
+  if plant.jam(feeder) is some(reason) { Console.print("{reason}") }
+  plant.set_exit(trunk, :open)
+  for item in plant.advance(3) { Console.print("{item.value.name} left in tick {item.tick}") }
 }
 END
 stet check --fix
@@ -37,4 +48,7 @@ p15 left
 p5 is on 6..9
 last is on 3..6
 [11, 0, 3] [9] true false
+another item is in the way
+p5 left in tick 1
+last left in tick 2
 END
