@@ -110,9 +110,6 @@ pub fn Network.advance(edit self, ticks: Ticks) -> List<Departure<T>> {
   var departures = List<Departure<T>>(), tick = Tick(self)
   for done in 0..ticks {
     invariant tick.is_for(self) and tick.leaving.is_empty() and @has_same_layout(old self)
-    invariant every value: T, length: Int {
-      @tally(value, length) + tally_of(departures, value, length) == (old self).tally(value, length)
-    }
 
     @run(edit tick)
     tick.report(done + 1, edit departures)

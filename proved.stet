@@ -105,20 +105,15 @@ pub fn waiting_misses_no_room(
   var later = copy start
   _ = later.advance(distance, exit)
 
-  proof items_never_overlap(start)
   prove every i in 0..start.size() {
     if start.start_of(i) < position <= start.limit_of(i)
         and start.overlaps(i, position - length, position) {
       not later.is_vacant(position - length, position)
     }
   } by {
-    left = start.size() - later.size()
     prove every head in 0..=i { stays_if_held(start, later, exit, head, i) } by {
       held_items_stay(start, later, distance, exit, head, i)
     }
-
-    prove i >= left and later.has_carried(i - left, start, i, distance)
-    prove later.overlaps(i - left, position - length, position)
   }
 
   proof first_overlap_exists(start, position - length, position, start.size())
@@ -159,13 +154,7 @@ proof fn held_items_stay(
   claim stays_if_held(start, end, exit, head, index)
   decreases index
 
-  left = start.size() - end.size()
-  items_never_overlap(end)
-  prove index < left or end.has_carried(index - left, start, index, distance)
-  if index > head {
-    held_items_stay(start, end, distance, exit, head, index - 1)
-    prove index - 1 < left or end.has_carried(index - 1 - left, start, index - 1, distance)
-  }
+  if index > head { held_items_stay(start, end, distance, exit, head, index - 1) }
 }
 
 proof fn advances_add_up(

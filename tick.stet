@@ -42,8 +42,6 @@ fn Network.run(edit self, edit tick: Tick<T>) {
   }
 
   for number in 0..@belts.size {
-    invariant @keeps_items(tick, old self, old tick)
-
     @catch_up(edit tick, number, @belts[number].speed)
     tick.progress[number] = 0
     tick.schedule.reset(number)

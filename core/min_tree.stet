@@ -27,9 +27,9 @@ pub fn MinTree.set(edit self, slot: Size, distance: Distance?) {
 
   var node = @nodes.size / 2 + slot, least = distance.map(value => u64(value)) else empty
   while node > 0 and @nodes[node] != least {
+    // Only this node may be out of date.
     invariant every other in 1..@nodes.size / 2 { other == node or is_lesser_child(@nodes, other) }
     invariant if 0 < node < @nodes.size / 2 { least == min(@nodes[2 * node], @nodes[2 * node + 1]) }
-    invariant every other in @nodes.size / 2 + @size..@nodes.size { @nodes[other] == empty }
     invariant 0 <= node < @nodes.size / 2 + @size
 
     @nodes[node] = least
