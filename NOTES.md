@@ -1,8 +1,7 @@
 # Notes
 
 ## Open questions about the spec
-- **Does an item get in its own way?** On a lane that's joined to itself, the item at the exit may cover some of the place where it would land. Here it waits, as occupied, since an insertion there would be refused just then.
-- **May a crossing take time for each gate and queue on its two lanes?** Here it does, as an advance or an edit of a lone lane does. The alternative is to advance each gate's section by itself.
+- **Should a joint be held for a feeder whose item can't cross?** The ticket gives the turn to the next feeder "that has an item at its exit". That item may not fit, or its lane may be gated or not running. Holding the joint for it would break rule 12, perhaps for good, so here it's passed over. The price is that a long item, or one on a slow lane, can miss turn after turn.
 
 ## Rules that must always hold
 1. Items never overlap or overtake, and none is lost or repeated.
@@ -25,10 +24,13 @@ In a network:
 12. No item is lost, repeated or changed at a joint, and none waits there in a round in which it can cross.
 13. Advancing in two steps equals advancing once by their sum, if nothing is changed in between. Only the count of ticks starts again.
 14. A tick ends as if it were made of rounds, where a lane of speed s runs in the first s. In each round items cross, and then each running lane advances by 1.
-15. An item can cross if its lane is running, its front touches the joined exit, no gate stands at that exit, and it could be inserted with its front at the joint. It crosses whole, and uses no distance. While any can cross, the one on the earliest added lane does.
+15. An item can cross if its lane is running, its front touches the joined exit, no gate stands at that exit, and it could be inserted with its front at the joint. It crosses whole, and uses no distance. An item on a lane that's joined to itself can be in its own way. While any can cross, one does: of the items that are next at their joints, the one on the earliest added lane.
 16. A joint is strictly between its lane's ends.
 17. The items that leave are returned in order of tick, then round, then the lane added earlier.
-18. An advance may take time for each tick on each lane, and for each item that crosses, leaves, or passes a joint where another waits. It takes none for each unit of distance, even while an item waits.
+18. An advance may take time for each tick on each lane, and for each item that crosses, leaves, or passes a joint where another waits. It takes none for each unit of distance, even while an item waits. A crossing, or a look at a blocked joint, may take time for each gate and queue on its lanes.
+19. The next at a joint is one of the items that can cross there. With turns off, it's the one on the earliest added lane. With turns on, it's the first after the lane that crossed there last, in the order of adding, and after the last feeder comes the first again.
+20. Each joint has its own turn, and only a crossing at that joint moves it on.
+21. A network in which no joint takes turns doesn't pay for them in time.
 
 ## Other rules
 - A gate can be anywhere from 0 to the lane's length. One at the length holds items even when the exit is open. One at 0 stops nothing, and doesn't close the entrance to insertions.
@@ -36,5 +38,8 @@ In a network:
 - An item whose front is exactly at a gate is held by it. An inserted item may touch a gate on either side.
 - If an insertion has several faults, it reports the first of `:off_lane`, `:occupied` and `:across_gate`.
 - A stretch that's empty, backward or off the lane holds no items, and asking about one isn't an error.
-- Asking why an item waits only looks at the joint. A gate at its exit, or a speed of 0, doesn't change the answer.
+- Asking why an item waits only looks at the joint. A gate at its exit, a speed of 0, or whose turn it is doesn't change the answer.
+- Turns are off at first. The setting belongs to a lane and a position, whichever lanes are joined there now or later. Switching it either way is refused as `:off_lane` unless that's strictly between the lane's ends, and asking about such a position gives no.
+- Switching turns on starts from the earliest added feeder, but changes nothing if they're on already.
+- The turn goes on from the lane that crossed last, even if that lane has since been joined elsewhere.
 - A lane's id is its number in the order of adding, from 0. Passing one that the network doesn't have is a bug, which panics.
