@@ -44,8 +44,30 @@ pub fn MinTree.least(self) -> Distance? { Distance.of(@nodes[1]) }
 pub fn MinTree.first_at_most(self, limit: Distance) -> Size? {
   claim if result is some(slot) { slot < @size }
 
-  if @nodes[1] > u64(limit) { return none }
-  var node = 1
+  if @nodes[1] > u64(limit) { none } else { @first_under(1, limit) }
+}
+
+// Does the same, but leaves out the slots before `start`.
+pub fn MinTree.first_from(self, start: Size, limit: Distance) -> Size? {
+  claim if result is some(slot) { slot < @size }
+
+  if start >= @size { return none }
+  var node = @nodes.size / 2 + start
+  while @nodes[node] > u64(limit) {
+    // Climb to a left child, and try its sibling.
+    while node % 2 == 1 { node /= 2 }
+    if node == 0 { return none }
+    node += 1
+  }
+
+  @first_under(node, limit)
+}
+
+fn MinTree.first_under(self, top: Int, limit: Distance) -> Size {
+  proved require 0 < top < @nodes.size and @nodes[top] <= u64(limit)
+  claim result < @size
+
+  var node = top
   while node < @nodes.size / 2 {
     invariant 0 < node < @nodes.size and @nodes[node] <= u64(limit)
 

@@ -15,5 +15,9 @@ test "a tree agrees with a list" (
     expect tree.least() == slots.filter_map(each => each).min()
     expect tree.first_at_most(limit)
       == slots.find_where(each => each is some(held) and held <= limit)
+    for start in 0..=size {
+      found = slots[start..].find_where(each => each is some(held) and held <= limit)
+      expect tree.first_from(start, limit) == found.map(offset => start + offset)
+    }
   }
 }
