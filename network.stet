@@ -15,7 +15,13 @@ pub type LaneId = distinct Int
 
 pub type Ticks = Int where it >= 0
 
-pub type Network<T: Owned> { belts: List<Belt<T>> }
+pub type Network<T: Owned> {
+  belts: List<Belt<T>>,
+
+  // The joints where turns are on. Each has its turn, which is the number of the first lane to
+  // consider there. That lane needn't be a feeder, or even exist.
+  turns: Map<Joint, Size> = Map(),
+}
   claim every belt in @belts {
     if belt.joint is some(joint) { belt.exit == :closed and is_on_a_lane(joint, @belts) }
   }
@@ -70,9 +76,31 @@ pub fn Network.join(edit self, from: LaneId, to: LaneId, position: Int) fails Re
   claim succeeds == (0 < position < @belts[Int(to)].lane.length())
   claim if fails reason { reason == :off_lane and identical(self, old self) }
 
-  if position <= 0 or position >= @lane(to).length() { fail :off_lane }
+  joint = @joint_at(to, position) else fail :off_lane
   @belts[Int(from)].exit = :closed
-  @belts[Int(from)].joint = Joint { lane: Int(to), position }
+  @belts[Int(from)].joint = joint
+}
+
+// Switches turns on or off for the joint at a position, whichever lanes are joined there now or
+// later. They start from the earliest added feeder, unless they're on already. If the position
+// isn't strictly between the lane's ends, this fails and changes nothing.
+pub fn Network.set_turns(edit self, id: LaneId, position: Int, is_on: Bool) fails Refusal {
+  require @has(id)
+
+  joint = @joint_at(id, position) else fail :off_lane
+  if not is_on { @turns.swap_remove(joint) } else if not @turns.has(joint) { @turns[joint] = 0 }
+}
+
+pub fn Network.has_turns(self, id: LaneId, position: Int) -> Bool {
+  require @has(id)
+
+  @joint_at(id, position) is some(joint) and @turns.has(joint)
+}
+
+fn Network.joint_at(self, id: LaneId, position: Int) -> Joint? {
+  require @has(id)
+
+  if 0 < position < @lane(id).length() { Joint { lane: Int(id), position } } else { none }
 }
 
 // Says why the item that touches a lane's joined exit doesn't fit at the joint now. Returns none if

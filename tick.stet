@@ -20,7 +20,7 @@ fn Tick.new(network: Network<T>) -> Tick<T> {
   claim result.is_for(network) and result.leaving.is_empty()
 
   Tick {
-    schedule: Schedule(network.belts.map(belt => belt.joint)),
+    schedule: Schedule(network.belts.map(belt => belt.joint), not network.turns.is_empty()),
     progress: List<Distance>.filled(network.belts.size, 0),
   }
 }
@@ -36,6 +36,11 @@ fn Network.run(edit self, edit tick: Tick<T>) {
     invariant @keeps_items(tick, old self, old tick)
 
     joint = @belts[task.lane].joint else continue
+    if task.action == :arrive {
+      @arrive(edit tick, task.lane, task.round)
+      continue
+    }
+
     @catch_up(edit tick, joint.lane, task.round)
     if task.action == :cross { @try_crossing(edit tick, task.lane, joint, task.round) }
     @review(edit tick, task.lane, joint, task.round)
@@ -100,18 +105,32 @@ fn Network.catch_up(edit self, edit tick: Tick<T>, number: Size, round: Distance
   tick.progress[number] = end
 }
 
-// Plans a crossing for when a lane's first item reaches its joined exit, if it's still running
-// then.
+// Plans for when a lane's first item reaches its joined exit, if it's still running then. Unless
+// it has to wait for its turn, it tries to cross at once.
 fn Network.plan_arrival(self, edit tick: Tick<T>, number: Size) {
   proved require tick.is_for(self) and number < @belts.size
   claim tick.is_for(self)
 
   belt = @belts[number]
-  if belt.joint is none { return }
+  joint = belt.joint else return
   distance = belt.lane.distance_to_exit() else return
-  if distance < belt.speed - tick.progress[number] {
-    tick.schedule.plan_crossing(number, tick.progress[number] + distance)
+  if distance >= belt.speed - tick.progress[number] { return }
+  round = tick.progress[number] + distance
+  if @turns.has(joint) {
+    tick.schedule.plan_arrival(number, round)
+  } else {
+    tick.schedule.plan_crossing(number, round)
   }
+}
+
+// Has the item that's just reached a lane's exit wait for its turn, which may come in this round.
+fn Network.arrive(edit self, edit tick: Tick<T>, number: Size, round: Distance) {
+  proved require tick.is_for(self) and number < @belts.size
+  claim @keeps_items(tick, old self, old tick)
+
+  @catch_up(edit tick, number, round)
+  tick.schedule.set_waiting(number, @belts[number].lane.length_at_exit())
+  tick.schedule.plan_review(number, round)
 }
 
 // Takes the item at a running lane's exit across, or else has it wait.
@@ -133,6 +152,7 @@ fn Network.try_crossing(
     return
   }
 
+  if @turns.has(joint) { tick.schedule.set_waiting(number, none) }
   tick.schedule.relieve(number, length, round)
   @plan_arrival(edit tick, number)
 
@@ -157,10 +177,11 @@ fn Network.cross(edit self, number: Size, joint: Joint) -> Bool {
   proof gaining_adds_one(between, old self, number, item.start, item.end, carried)
   @belts[joint.lane].lane.insert(start, length, item.value) catch _ { never }
   proof gaining_adds_one(between, self, joint.lane, start, joint.position, carried)
+  if edit @turns.get(joint) is some(turn) { turn = number + 1 }
   true
 }
 
-// Wakes the first waiting item that fits at a joint, or else plans when to look again. One is
+// Wakes the waiting item that's next at a joint, or else plans when to look again. One is
 // enough, since the joint is reviewed again after that item has tried to cross.
 fn Network.review(self, edit tick: Tick<T>, feeder: Size, joint: Joint, round: Distance) {
   proved require tick.is_for(self) and @leads_to(feeder, joint)
@@ -168,7 +189,13 @@ fn Network.review(self, edit tick: Tick<T>, feeder: Size, joint: Joint, round: D
 
   if not tick.schedule.is_awaited(feeder) { return }
   belt = @belts[joint.lane]
-  if tick.schedule.wake_first(feeder, belt.lane.room_behind(joint.position), round) { return }
+  room = belt.lane.room_behind(joint.position)
+  has_woken = match @turns.get(joint) {
+    some(turn) => @wake_in_turn(edit tick, feeder, turn, room, round)
+    none => tick.schedule.wake_first(feeder, room, round)
+  }
+
+  if has_woken { return }
 
   match belt.lane.wait_for_room(joint.position, belt.exit) {
     :distance(distance) => if distance <= belt.speed - round {
@@ -179,6 +206,35 @@ fn Network.review(self, edit tick: Tick<T>, feeder: Size, joint: Joint, round: D
   }
 }
 
+// Plans a crossing for the first lane in turn whose item can cross, and says whether there was one.
+// The item counts as waiting until it has crossed, so that a second review can't wake the one
+// after it too.
+fn Network.wake_in_turn(
+  self,
+  edit tick: Tick<T>,
+  feeder: Size,
+  turn: Size,
+  room: Distance,
+  round: Distance,
+) -> Bool {
+  proved require tick.is_for(self) and feeder < @belts.size
+  claim tick.is_for(self)
+
+  while tick.schedule.next_in_turn(feeder, turn, room) is some(number) {
+    if round < @belts[number].speed {
+      tick.schedule.plan_crossing(number, round)
+      return true
+    }
+
+    // Its lane won't run again in this tick.
+    tick.schedule.set_waiting(number, none)
+  }
+
+  false
+}
+
 spec fn Tick.is_for(self, network: Network<T>) -> Bool {
-  @schedule.lane_count() == network.belts.size and @progress.size == network.belts.size
+  @schedule.lane_count() == network.belts.size
+    and @progress.size == network.belts.size
+    and (network.turns.is_empty() or @schedule.arrival_count == network.belts.size)
 }

@@ -8,6 +8,8 @@ import ./min_tree { MinTree }
 pub data Joint { lane: Size, position: Distance }
 
 pub type Action =
+  // Have the lane's first item wait for its turn, now that it's at the exit.
+  | arrive
   // See whether any of the items that wait for the lane's joint now fits.
   | review
   // Try to take the lane's first item across.
@@ -16,13 +18,18 @@ pub type Action =
 pub data Task { round: Distance, action: Action, lane: Size }
 
 pub type Schedule {
-  // The round of each junction's review, and then of each lane's crossing. The reviews come first,
-  // so that the items that can cross in a round are known before the earliest lane's is chosen.
+  // The round of each lane's arrival, then of each junction's review, and then of each lane's
+  // crossing. So in a round, all that wait for a joint are known before its next is chosen, and
+  // every joint's next is known before the earliest lane's crosses.
   rounds: MinTree,
+
+  // Arrivals are only for turns, so a network that has none has no slots for them.
+  pub readonly arrival_count: Size,
   junctions: List<Junction>,
   lanes: List<Entry>,
 }
-  claim @rounds.size == @junctions.size + @lanes.size
+  claim @rounds.size == @arrival_count + @junctions.size + @lanes.size
+  claim @arrival_count <= @lanes.size
   claim every junction in @junctions { junction.is_valid(@lanes.size) }
   claim every entry in @lanes { entry.is_valid(@junctions) }
 
@@ -45,8 +52,9 @@ data Stall { relief: Distance, junction: Size }
 fn ends_sooner(a: Stall, b: Stall) -> Bool { a.relief < b.relief }
 
 // Takes each lane's joint. The lanes that have none share a junction, where nothing ever waits.
-pub fn Schedule.new(joints: [Joint?]) -> Schedule {
+pub fn Schedule.new(joints: [Joint?], has_turns: Bool) -> Schedule {
   claim result.lane_count() == joints.size
+  claim if has_turns { result.arrival_count == joints.size }
 
   var numbers = Map<Joint?, Size>(), groups = List<List<Size>>(), lanes = List<Entry>()
   for lane, joint in joints {
@@ -69,7 +77,9 @@ pub fn Schedule.new(joints: [Joint?]) -> Schedule {
   }
 
   junctions = groups.map(feeders => Junction { feeders, waiting: MinTree(feeders.size) })
-  Schedule { rounds: MinTree(junctions.size + lanes.size), junctions, lanes }
+  arrival_count = if has_turns { lanes.size } else { 0 }
+  rounds = MinTree(arrival_count + junctions.size + lanes.size)
+  Schedule { rounds, arrival_count, junctions, lanes }
 }
 
 // Removes and returns the first task.
@@ -79,25 +89,33 @@ pub fn Schedule.next(edit self) -> Task? {
   round = try @rounds.least()
   slot = try @rounds.first_at_most(round)
   @rounds.set(slot, none)
-  if slot < @junctions.size {
-    Task { round, action: :review, lane: @junctions[slot].feeders[0] }
+  if slot < @arrival_count { return Task { round, action: :arrive, lane: slot } }
+  index = slot - @arrival_count
+  if index < @junctions.size {
+    Task { round, action: :review, lane: @junctions[index].feeders[0] }
   } else {
-    Task { round, action: :cross, lane: slot - @junctions.size }
+    Task { round, action: :cross, lane: index - @junctions.size }
   }
 }
 
-// A lane has one crossing planned at most, and a joint one review, so these replace any other.
+// A lane or a joint has one task of each kind planned at most, so these replace any other.
+
+pub fn Schedule.plan_arrival(edit self, lane: Size, round: Distance) {
+  proved require lane < @arrival_count
+
+  @rounds.set(lane, round)
+}
 
 pub fn Schedule.plan_crossing(edit self, lane: Size, round: Distance) {
   proved require lane < @lane_count()
 
-  @rounds.set(@junctions.size + lane, round)
+  @rounds.set(@arrival_count + @junctions.size + lane, round)
 }
 
 pub fn Schedule.plan_review(edit self, feeder: Size, round: Distance) {
   proved require feeder < @lane_count()
 
-  @rounds.set(@lanes[feeder].junction, round)
+  @rounds.set(@arrival_count + @lanes[feeder].junction, round)
 }
 
 // Records the length of the item that waits at a lane's exit, or that none does.
@@ -126,6 +144,18 @@ pub fn Schedule.wake_first(edit self, feeder: Size, room: Distance, round: Dista
   true
 }
 
+// Returns the first lane whose item waits for a joint and needs no more than this room, going round
+// from the lane whose number is `turn`.
+pub fn Schedule.next_in_turn(self, feeder: Size, turn: Size, room: Distance) -> Size? {
+  proved require feeder < @lane_count()
+  claim if result is some(lane) { lane < @lane_count() }
+
+  junction = @junctions[@lanes[feeder].junction]
+  start = junction.feeders.partition_point(lane => lane < turn)
+  rank = junction.waiting.first_from(start, room) else junction.waiting.first_at_most(room)
+  junction.feeders[try rank]
+}
+
 // Puts off a joint's review until items of this total length have crossed from a lane's exit.
 pub fn Schedule.stall(edit self, feeder: Size, lane: Size, length: Length) {
   proved require max(feeder, lane) < @lane_count()
@@ -142,7 +172,7 @@ pub fn Schedule.relieve(edit self, lane: Size, length: Length, round: Distance) 
   edit entry = @lanes[lane]
   entry.relief = entry.relief.saturating_add(length)
   while entry.stalls.peek() is some(stall) and stall.relief <= entry.relief {
-    @rounds.set(stall.junction, round)
+    @rounds.set(@arrival_count + stall.junction, round)
     entry.stalls.pop(ends_sooner)
   }
 }

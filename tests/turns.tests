@@ -1,0 +1,172 @@
+// Feeders that take turns at a joint.
+import lane { Lane }
+import network { LaneId, Network }
+
+// The trunk is added first, and the others feed it.
+const a = LaneId(0)
+const b = LaneId(1)
+const c = LaneId(2)
+const d = LaneId(3)
+
+// Where the items on a full feeder start.
+const full = [4, 2, 0]
+
+// Returns a network of one empty lane, with turns on at 2.
+fn trunk_of(length: Int) -> Network<Text> {
+  var plant = Network<Text>.new()
+  _ = plant.add(Lane(length), 1)
+  plant.set_turns(a, 2, true)
+  plant
+}
+
+// Adds a lane that's 6 long, and joins it to the trunk. Its items are 2 long, and those on the
+// first feeder are named b1, b2 and b3.
+fn add_feeder(edit plant: Network<Text>, starts: [Int], position: Int = 2) {
+  id = plant.add(Lane(6), 1)
+  for i, start in starts {
+    plant.insert(id, start, 2, "{Char(u8('a' + Int(id)))}{i + 1}")
+  }
+
+  plant.join(id, a, position)
+}
+
+// Returns an open trunk that's 10 long, with feeders at 2.
+fn merge_of(feeders: [List<Int>]) -> Network<Text> {
+  var plant = trunk_of(10)
+  plant.set_exit(a, :open)
+  for starts in feeders { add_feeder(edit plant, starts) }
+  plant
+}
+
+fn shown(plant: Network<Text>, id: LaneId) -> Text {
+  plant.lane(id).items().map(item => "{item.value} {item.start}..{item.end}").join(", ")
+}
+
+// Advances, and returns what left. The trunk has to be busy, so that an item leaves in tick 9 and
+// in every second tick after it.
+fn delivered(edit plant: Network<Text>, ticks: Int) -> Text {
+  departures = plant.advance(ticks)
+  for i, item in departures { expect item.tick == 9 + 2 * i }
+  departures.map(item => item.value).join(" ")
+}
+
+test "feeders go round and round" {
+  var plant = merge_of([full, full, full])
+  expect delivered(edit plant, 25) == "b1 c1 d1 b2 c2 d2 b3 c3 d3"
+}
+
+test "turns are off at first, and the earliest added feeder goes first" {
+  var plant = Network<Text>.new()
+  plant.set_exit(plant.add(Lane(10), 1), :open)
+  for _ in 0..3 { add_feeder(edit plant, full) }
+  expect not plant.has_turns(a, 2)
+  expect delivered(edit plant, 25) == "b1 b2 b3 c1 c2 c3 d1 d2 d3"
+}
+
+test "an empty feeder is passed over" {
+  var plant = merge_of([full, [], [4]])
+  expect delivered(edit plant, 15) == "b1 d1 b2 b3"
+}
+
+test "a late arrival takes its place in the round" {
+  var plant = merge_of([full, [0], full])
+  expect delivered(edit plant, 21) == "b1 d1 b2 c1 d2 b3 d3"
+}
+
+test "feeders that take turns back up" {
+  var plant = trunk_of(6)
+  for _ in 0..3 { add_feeder(edit plant, full) }
+  expect plant.advance(20).is_empty() and shown(plant, a) == "b1 4..6, c1 2..4, d1 0..2"
+  for (id, name) in [(b, "b2"), (c, "c2"), (d, "d2")] {
+    expect plant.lane(id).get(5) == name and plant.jam(id) == :occupied
+  }
+}
+
+test "two joints on one lane each have their own turn" {
+  var plant = trunk_of(30)
+  plant.set_turns(a, 20, true)
+  for position in [2, 20, 2, 20] { add_feeder(edit plant, [4, 2], position) }
+  var only_at_2 = copy plant
+  only_at_2.set_turns(a, 20, false)
+
+  rest = "b1 8..10, d1 6..8, b2 4..6, d2 2..4"
+  _ = plant.advance(8)
+  expect shown(plant, a) == "c1 26..28, e1 24..26, c2 22..24, e2 20..22, {rest}"
+  _ = only_at_2.advance(8)
+  expect shown(only_at_2, a) == "c1 26..28, c2 24..26, e1 22..24, e2 20..22, {rest}"
+}
+
+test "of the items that are next at neighboring joints, the earlier lane's goes first" {
+  var plant = merge_of([[4, 0]])
+  add_feeder(edit plant, [0], 3)
+  add_feeder(edit plant, [0])
+  var without_turns = copy plant
+  without_turns.set_turns(a, 2, false)
+
+  _ = plant.advance(5)
+  expect [a, b, d].map(id => shown(plant, id)) == ["b1 5..7, c1 2..4", "b2 4..6", "d1 4..6"]
+  _ = without_turns.advance(5)
+  expect shown(without_turns, a) == "b1 5..7, b2 1..3"
+}
+
+test "turns can be switched off, and start afresh when they're switched on" {
+  var plant = merge_of([full, full, full])
+  for position in [Int.min_value(), 0, 10, Int.max_value()] {
+    expect plant.set_turns(a, position, each(true, false)) fails :off_lane
+    expect not plant.has_turns(a, position)
+  }
+
+  expect plant.has_turns(a, 2) and not plant.has_turns(a, 3) and not plant.has_turns(b, 2)
+  _ = plant.advance(2)
+  expect shown(plant, a) == "b1 2..4"
+
+  plant.set_turns(a, 2, false)
+  _ = plant.advance(2)
+  expect not plant.has_turns(a, 2) and shown(plant, a) == "b1 4..6, b2 2..4"
+
+  plant.set_turns(a, 2, true)
+  _ = plant.advance(4)
+  expect shown(plant, a) == "b1 8..10, b2 6..8, b3 4..6, c1 2..4"
+}
+
+test "the turn stays when turns are switched on again, or the lanes are joined again" {
+  var plant = merge_of([full, full, full])
+  _ = plant.advance(4)
+  plant.set_turns(a, 2, true)
+  for id in [b, c, d] { plant.set_exit(id, :closed) }
+  for id in [d, b] { plant.join(id, a, 2) }
+  _ = plant.advance(4)
+  expect shown(plant, a) == "b1 8..10, c1 6..8, d1 4..6, b2 2..4"
+}
+
+test "a feeder whose item can't cross doesn't hold up the others" {
+  var plant = merge_of([full, [], full])
+  is_too_long = each(false, true)
+  if is_too_long {
+    plant.insert(c, 3, 3, "c1")
+  } else {
+    plant.insert(c, 4, 2, "c1")
+    if each(false, true) { plant.set_speed(c, 0) } else { plant.place_gate(c, 6) }
+  }
+
+  expect delivered(edit plant, 19) == "b1 d1 b2 d2 b3 d3"
+  expect plant.jam(c) == if is_too_long { :off_lane } else { none }
+}
+
+const k = 1_000_000_000_000
+
+test "turns in fine units take no longer" {
+  var plant = Network<Text>.new()
+  _ = plant.add(Lane(10 * k), 6 * k)
+  plant.set_turns(a, k, true)
+  for name in ["b", "c"] {
+    id = plant.add(Lane(3 * k), 6 * k)
+    for i in 1..=3 { plant.insert(id, (3 - i) * k, k, "{name}{i}") }
+    plant.join(id, a, k)
+  }
+
+  _ = plant.advance(1)
+  items = plant.lane(a).items()
+  expect items.map(item => "{item.value}").join(" ") == "b1 c1 b2 c2 b3 c3"
+  expect items.map(item => item.end) == [7 * k, 6 * k, 5 * k, 4 * k, 3 * k, 2 * k]
+}
