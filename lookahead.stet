@@ -32,6 +32,7 @@ internal fn Lane.distance_to_exit(self) -> Distance? {
 internal fn Lane.room_behind(self, position: Int) -> Distance {
   require 0 < position < @length()
   claim every length: Length { @is_free(position - length, position) == (length <= result) }
+  claim result <= position
 
   front = @row.locate(position - 1).start
   gate = @row.gates.list.get(@row.gates.count_ahead_of(position - 1))?.position else 0

@@ -7,6 +7,7 @@ must not panic
 
 part tallies, tick
 
+import ./core/landings { Landings }
 import ./core/schedule { Joint, Schedule }
 import ./lane { Departed, Distance, Exit, Lane, Length, Refusal, Removed }
 

@@ -9,6 +9,9 @@ part of network
 type Tick<T: Owned> {
   schedule: Schedule,
 
+  // This has no lanes if no joint takes turns.
+  landings: Landings,
+
   // How many rounds each lane has run.
   progress: List<Distance>,
   leaving: List<Leaving<T>> = [],
@@ -19,8 +22,11 @@ type Leaving<T: Owned> { round: Int, lane: Size, item: Departed<T> }
 fn Tick.new(network: Network<T>) -> Tick<T> {
   claim result.is_for(network) and result.leaving.is_empty()
 
+  joints = network.belts.map(belt => belt.joint)
+  has_turns = not network.turns.is_empty()
   Tick {
-    schedule: Schedule(network.belts.map(belt => belt.joint), not network.turns.is_empty()),
+    schedule: Schedule(joints, has_turns),
+    landings: if has_turns { Landings(joints) } else { Landings([]) },
     progress: List<Distance>.filled(network.belts.size, 0),
   }
 }
@@ -152,7 +158,14 @@ fn Network.try_crossing(
     return
   }
 
-  if @turns.has(joint) { tick.schedule.set_waiting(number, none) }
+  if not @turns.is_empty() {
+    tick.schedule.set_waiting(number, none)
+    tick.landings.book(number, none)
+    while tick.landings.take_spoiled(number, joint) is some(feeder) {
+      tick.schedule.plan_review(feeder, round)
+    }
+  }
+
   tick.schedule.relieve(number, length, round)
   @plan_arrival(edit tick, number)
 
@@ -191,7 +204,7 @@ fn Network.review(self, edit tick: Tick<T>, feeder: Size, joint: Joint, round: D
   belt = @belts[joint.lane]
   room = belt.lane.room_behind(joint.position)
   has_woken = match @turns.get(joint) {
-    some(turn) => @wake_in_turn(edit tick, feeder, turn, room, round)
+    some(turn) => @wake_in_turn(edit tick, feeder, joint, turn, room, round)
     none => tick.schedule.wake_first(feeder, room, round)
   }
 
@@ -208,21 +221,25 @@ fn Network.review(self, edit tick: Tick<T>, feeder: Size, joint: Joint, round: D
 
 // Plans a crossing for the first lane in turn whose item can cross, and says whether there was one.
 // The item counts as waiting until it has crossed, so that a second review can't wake the one
-// after it too.
+// after it too. Once a joint has any room, it gets no more in that round, so the item stays next
+// for as long as it fits.
 fn Network.wake_in_turn(
   self,
   edit tick: Tick<T>,
   feeder: Size,
+  joint: Joint,
   turn: Size,
   room: Distance,
   round: Distance,
 ) -> Bool {
   proved require tick.is_for(self) and feeder < @belts.size
+  proved require not @turns.is_empty() and room <= joint.position
   claim tick.is_for(self)
 
-  while tick.schedule.next_in_turn(feeder, turn, room) is some(number) {
+  while tick.schedule.next_in_turn(feeder, turn, room) is some((number, length)) {
     if round < @belts[number].speed {
       tick.schedule.plan_crossing(number, round)
+      tick.landings.book(number, joint.position - length)
       return true
     }
 
@@ -236,5 +253,6 @@ fn Network.wake_in_turn(
 spec fn Tick.is_for(self, network: Network<T>) -> Bool {
   @schedule.lane_count() == network.belts.size
     and @progress.size == network.belts.size
-    and (network.turns.is_empty() or @schedule.arrival_count == network.belts.size)
+    and (network.turns.is_empty()
+      or @schedule.arrival_count == @landings.lane_count() == network.belts.size)
 }

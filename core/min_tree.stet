@@ -38,18 +38,24 @@ pub fn MinTree.set(edit self, slot: Size, distance: Distance?) {
   }
 }
 
+pub fn MinTree.get(self, slot: Size) -> Distance? {
+  require slot < @size
+
+  Distance.of(@nodes[@nodes.size / 2 + slot])
+}
+
 pub fn MinTree.least(self) -> Distance? { Distance.of(@nodes[1]) }
 
 // Returns the first slot that holds no more than a limit.
 pub fn MinTree.first_at_most(self, limit: Distance) -> Size? {
-  claim if result is some(slot) { slot < @size }
+  claim if result is some(slot) { @holds_at_most(slot, limit) }
 
   if @nodes[1] > u64(limit) { none } else { @first_under(1, limit) }
 }
 
 // Does the same, but leaves out the slots before `start`.
 pub fn MinTree.first_from(self, start: Size, limit: Distance) -> Size? {
-  claim if result is some(slot) { slot < @size }
+  claim if result is some(slot) { @holds_at_most(slot, limit) }
 
   if start >= @size { return none }
   var node = @nodes.size / 2 + start
@@ -65,7 +71,7 @@ pub fn MinTree.first_from(self, start: Size, limit: Distance) -> Size? {
 
 fn MinTree.first_under(self, top: Int, limit: Distance) -> Size {
   proved require 0 < top < @nodes.size and @nodes[top] <= u64(limit)
-  claim result < @size
+  claim @holds_at_most(result, limit)
 
   var node = top
   while node < @nodes.size / 2 {
@@ -75,6 +81,10 @@ fn MinTree.first_under(self, top: Int, limit: Distance) -> Size {
   }
 
   node - @nodes.size / 2
+}
+
+pub spec fn MinTree.holds_at_most(self, slot: Int, limit: Int) -> Bool {
+  0 <= slot < @size and @nodes[@nodes.size / 2 + slot] <= limit
 }
 
 spec fn is_lesser_child(nodes: [u64], node: Int) -> Bool {

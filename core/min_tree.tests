@@ -10,6 +10,7 @@ test "a tree agrees with a list" (
     if slot < size {
       tree.set(slot, distance)
       slots[slot] = distance
+      expect tree.get(slot) == distance
     }
 
     expect tree.least() == slots.filter_map(each => each).min()

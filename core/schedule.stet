@@ -145,15 +145,15 @@ pub fn Schedule.wake_first(edit self, feeder: Size, room: Distance, round: Dista
 }
 
 // Returns the first lane whose item waits for a joint and needs no more than this room, going round
-// from the lane whose number is `turn`.
-pub fn Schedule.next_in_turn(self, feeder: Size, turn: Size, room: Distance) -> Size? {
+// from the lane whose number is `turn`, and the item's length.
+pub fn Schedule.next_in_turn(self, feeder: Size, turn: Size, room: Distance) -> (Size, Distance)? {
   proved require feeder < @lane_count()
-  claim if result is some(lane) { lane < @lane_count() }
+  claim if result is some((lane, length)) { lane < @lane_count() and length <= room }
 
   junction = @junctions[@lanes[feeder].junction]
   start = junction.feeders.partition_point(lane => lane < turn)
-  rank = junction.waiting.first_from(start, room) else junction.waiting.first_at_most(room)
-  junction.feeders[try rank]
+  rank = try (junction.waiting.first_from(start, room) else junction.waiting.first_at_most(room))
+  (junction.feeders[rank], junction.waiting.get(rank) else never)
 }
 
 // Puts off a joint's review until items of this total length have crossed from a lane's exit.

@@ -15,6 +15,9 @@ type ModelLane {
   outlet: Outlet = :closed,
   parcels: List<Parcel> = [],
   gates: Set<Int> = Set(),
+
+  // The positions where turns are on, and the lane that crossed at each last, if one has.
+  turns: Map<Int, Int?> = Map(),
 }
 
 fn ModelLane.refusal(self, parcel: Parcel) -> Refusal? {
@@ -61,13 +64,33 @@ fn Model.jam(self, number: Int) -> Refusal? {
   @lanes[to].refusal(parcel)
 }
 
+fn Model.can_cross(self, number: Int, round: Int) -> Bool {
+  from = @lanes[number]
+  round <= from.speed
+    and not from.gates.has(from.length)
+    and @landing(number) is not none
+    and @jam(number) is none
+}
+
+fn Model.next_at(self, to: Int, position: Int, round: Int) -> Int? {
+  first = if @lanes[to].turns.get(position) is some(some(last)) { last + 1 } else { 0 }
+  for offset in 0..@lanes.size {
+    number = (first + offset) % @lanes.size
+    if @lanes[number].outlet == :joined(to, position) and @can_cross(number, round) {
+      return number
+    }
+  }
+
+  none
+}
+
 fn Model.cross_first(edit self, round: Int) -> Bool {
   for number in 0..@lanes.size {
-    if round > @lanes[number].speed or @lanes[number].gates.has(@lanes[number].length) { continue }
     (to, parcel) = @landing(number) else continue
-    if @lanes[to].refusal(parcel) is not none { continue }
+    if @next_at(to, parcel.end, round) != number { continue }
     @lanes[number].parcels.remove(0)
     @lanes[to].insert(parcel)
+    if @lanes[to].turns.has(parcel.end) { @lanes[to].turns[parcel.end] = number }
     return true
   }
 
@@ -98,7 +121,7 @@ fn Model.is_at_rest(self) -> Bool {
 }
 
 // The numbers are small, so that steps often meet. A Pick is taken modulo the number of lanes.
-type Pick = Int where 0 <= it <= 7
+type Pick = Int where 0 <= it <= 11
 type LaneLength = Int where 1 <= it <= 24
 type Position = Int where -1 <= it <= 25
 type ItemLength = Int where 1 <= it <= 6
@@ -110,6 +133,7 @@ type Step =
   | set_speed(Speed)
   | set_exit(Exit)
   | join(Pick, Position)
+  | set_turns(Position, Bool)
   | insert(Position, ItemLength)
   | remove(Position)
   | place_gate(Position)
@@ -145,6 +169,12 @@ fn Pair.apply(edit self, pick: Pick, step: Step) {
         expect @real.join(id, LaneId(to), position) fails :off_lane
       }
     }
+    :set_turns(position, is_on) if 0 < position < @model.lanes[number].length => {
+      @real.set_turns(id, position, is_on)
+      edit turns = @model.lanes[number].turns
+      if is_on { _ = turns.get_or_insert(position, none) } else { turns.swap_remove(position) }
+    }
+    :set_turns(position, is_on) => expect @real.set_turns(id, position, is_on) fails :off_lane
     :insert(start, length) => {
       parcel = Parcel { start, end: start + length, id: @step_count }
       if @model.lanes[number].refusal(parcel) is none {
@@ -190,6 +220,9 @@ fn expect_same(real: Network<Int>, model: Model) {
       == expected.parcels
     expect real.lane(LaneId(number)).gates() == expected.gates.keys().sorted().reversed()
     expect real.jam(LaneId(number)) == model.jam(number)
+    for position in -1..=expected.length {
+      expect real.has_turns(LaneId(number), position) == expected.turns.has(position)
+    }
   }
 }
 
@@ -214,7 +247,7 @@ fn Model.random_join(self, edit rng: Rng) -> Step {
 }
 
 // Generated lists are short, and seldom have several items wait for each other.
-fn after_heavy_traffic(seed: u32, step_count: Int) -> Pair {
+fn after_heavy_traffic(seed: u32, step_count: Int, has_turns: Bool) -> Pair {
   var rng = random.new(seed), pair = Pair {}
   count = 1 + rng.below(8)
   for _ in 0..count { pair.apply(0, :add(2 + rng.below(23), rng.below(31))) }
@@ -235,18 +268,49 @@ fn after_heavy_traffic(seed: u32, step_count: Int) -> Pair {
     }
 
     pair.apply(pick, step)
+    if has_turns and rng.below(4) == 0 and pair.model.lanes[pick].outlet is :joined(to, joint) {
+      pair.apply(to, :set_turns(joint, rng.below(4) > 0))
+    }
   }
 
   pair
 }
 
 test "they still agree through long runs of heavy traffic" (seed: u32) {
-  _ = after_heavy_traffic(seed, 200)
+  _ = after_heavy_traffic(seed, 200, each(false, true))
+}
+
+// Many items arrive together at a few joints, which are mostly on one lane and so close that a
+// crossing at one takes room from another.
+test "they agree on who goes next at crowded joints" (seed: u32) {
+  count = 12
+  var rng = random.new(seed), pair = Pair {}
+  trunk = rng.below(count)
+  for _ in 0..count { pair.apply(0, :add(10, 1 + rng.below(2))) }
+  for pick in 0..count {
+    to = if rng.below(8) == 0 { rng.below(count) } else { trunk }
+    position = [3, 7, 7, 8][rng.below(4)]
+    pair.apply(pick, :join(to, position))
+    pair.apply(to, :set_turns(position, rng.below(8) > 0))
+  }
+
+  if rng.below(8) > 0 { pair.apply(trunk, :set_exit(:open)) }
+  for _ in 0..12 {
+    for pick in 0..count {
+      if rng.below(2) == 0 { continue }
+      length = 1 + rng.below(6)
+      pair.apply(pick, :remove(9))
+      pair.apply(pick, :insert(10 - length, length))
+    }
+
+    pair.apply(trunk, :set_speed(rng.below(30)))
+    pair.apply(0, :advance(1, rng.below(2)))
+  }
 }
 
 // This would never end if a waiting item kept being looked at once everything stood still.
 test "a network that comes to rest gets there at the highest speed" (seed: u32) {
-  var pair = after_heavy_traffic(seed, 60)
+  var pair = after_heavy_traffic(seed, 60, each(false, true))
   for number in 0..pair.model.lanes.size {
     if pair.model.lanes[number].speed > 0 {
       pair.model.lanes[number].speed = 1
@@ -263,7 +327,7 @@ test "a network that comes to rest gets there at the highest speed" (seed: u32) 
 // An item leaves one unit after it touches an open exit, so finer units may change the outcome.
 test "the same network in fine units takes no longer, and keeps its items" (seed: u32) {
   scale = 1_000_000_000_000
-  model = after_heavy_traffic(seed, 60).model
+  model = after_heavy_traffic(seed, 60, each(false, true)).model
   var fine = Network<Int>.new()
   for each in model.lanes {
     id = fine.add(Lane(each.length * scale), each.speed * scale)
@@ -272,6 +336,7 @@ test "the same network in fine units takes no longer, and keeps its items" (seed
     }
 
     for gate in each.gates { fine.place_gate(id, gate * scale) }
+    for position, _ in each.turns { fine.set_turns(id, position * scale, true) }
   }
 
   for number, each in model.lanes {

@@ -153,6 +153,23 @@ test "a feeder whose item can't cross doesn't hold up the others" {
   expect plant.jam(c) == if is_too_long { :off_lane } else { none }
 }
 
+test "an item becomes next as soon as a crossing takes the room from the one before it" {
+  var plant = trunk_of(12)
+  plant.set_turns(a, 8, true)
+  add_feeder(edit plant, [4], 8)
+  _ = plant.advance(1)
+  _ = plant.remove(a, 8)
+
+  // It's e1's turn at 8, until c1 lands in its way. Then b2 is next, and its lane is before d1's.
+  plant.insert(b, 4, 2, "b2")
+  add_feeder(edit plant, [4], 3)
+  add_feeder(edit plant, [4], 9)
+  add_feeder(edit plant, [], 8)
+  plant.insert(LaneId(4), 0, 6, "e1")
+  _ = plant.advance(1)
+  expect shown(plant, a) == "b2 7..9, c1 2..4"
+}
+
 const k = 1_000_000_000_000
 
 test "turns in fine units take no longer" {
