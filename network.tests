@@ -309,3 +309,37 @@ test "a crossing doesn't visit each joint that the queue behind it blocks" {
   expect plant.advance(1).map(item => item.value)
     == List.filled_by(2 * many, i => if i % 2 == 0 { -2 } else { i / 2 })
 }
+
+test "a turn doesn't visit the other feeders, even those that are passed over" {
+  var plant = Network<Int>.new()
+  trunk = plant.add(Lane(100), k)
+  plant.set_exit(trunk, :open)
+  plant.set_turns(trunk, 10, true)
+  for _ in 0..many { add_feeder(edit plant, trunk, 10, 11, -1) }
+  for id in 0..many { plant.set_speed(add_feeder(edit plant, trunk, 10, 5, id), 1) }
+  for _ in 0..2 { plant.join(plant.add(packed_lane(many), k), trunk, 10) }
+
+  // The slow lanes only run in the first round, so just one of them gets a turn.
+  expect plant.advance(1).map(item => item.value) == [0] + List.filled_by(2 * many, i => i / 2)
+}
+
+test "a crossing doesn't visit the other joints where turns are on" {
+  var plant = Network<Int>.new()
+  trunk = plant.add(Lane(4 * many + 1), 0)
+  is_from_exit = each(false, true)
+  for id in 0..many {
+    position = 4 * if is_from_exit { many - id } else { id + 1 }
+    plant.set_turns(trunk, position, true)
+    add_feeder(edit plant, trunk, position, 3, id)
+  }
+
+  expect plant.advance(1).is_empty() and plant.lane(trunk).size() == many
+}
+
+test "an advance doesn't visit the places where turns are on and nothing is joined" {
+  var plant = Network<Int>.new()
+  trunk = plant.add(packed_lane(many + 1), 1)
+  for position in 1..=many { plant.set_turns(trunk, position, true) }
+  plant.set_exit(trunk, :open)
+  expect List.filled_by(many + 1, _ => plant.advance(1).size).sum() == many
+}

@@ -63,6 +63,31 @@ test "turns are off at first, and the earliest added feeder goes first" {
   expect delivered(edit plant, 25) == "b1 b2 b3 c1 c2 c3 d1 d2 d3"
 }
 
+// Keeps three feeders at these speeds full for an hour, and counts what each of them delivers.
+fn hour_of_deliveries(speeds: [Int; 3]) -> List<Int> {
+  var plant = merge_of([[], [], []]), names = List<Text>()
+  for i, id in [b, c, d] { plant.set_speed(id, speeds[i]) }
+  for _ in 0..3600 {
+    for (id, name) in [(b, "b"), (c, "c"), (d, "d")] {
+      if plant.lane(id).fits(0, 2) { plant.insert(id, 0, 2, name) }
+    }
+
+    for item in plant.advance(1) { names.push(item.value) }
+  }
+
+  ["b", "c", "d"].map(name => names.count(each => each == name))
+}
+
+test "busy feeders share a joint evenly" {
+  expect hour_of_deliveries([1, 1, 1]) == [598, 598, 598]
+  expect hour_of_deliveries([2, 3, 4]) == [599, 598, 599]
+}
+
+// The trunk only makes room by the second round of a tick. See the open question in NOTES.md.
+test "a feeder misses its turns if it's never running when there's room" {
+  expect hour_of_deliveries([1, 2, 3]) == [0, 897, 898]
+}
+
 test "an empty feeder is passed over" {
   var plant = merge_of([full, [], [4]])
   expect delivered(edit plant, 15) == "b1 d1 b2 b3"
