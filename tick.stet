@@ -122,7 +122,7 @@ fn Network.plan_arrival(self, edit tick: Tick<T>, number: Size) {
   distance = belt.lane.distance_to_exit() else return
   if distance >= belt.speed - tick.progress[number] { return }
   round = tick.progress[number] + distance
-  if @turns.has(joint) {
+  if @turn_at(joint) is not none {
     tick.schedule.plan_arrival(number, round)
   } else {
     tick.schedule.plan_crossing(number, round)
@@ -190,7 +190,7 @@ fn Network.cross(edit self, number: Size, joint: Joint) -> Bool {
   proof gaining_adds_one(between, old self, number, item.start, item.end, carried)
   @belts[joint.lane].lane.insert(start, length, item.value) catch _ { never }
   proof gaining_adds_one(between, self, joint.lane, start, joint.position, carried)
-  if edit @turns.get(joint) is some(turn) { turn = number + 1 }
+  if @turn_at(joint) is not none { @turns[joint] = number + 1 }
   true
 }
 
@@ -203,7 +203,7 @@ fn Network.review(self, edit tick: Tick<T>, feeder: Size, joint: Joint, round: D
   if not tick.schedule.is_awaited(feeder) { return }
   belt = @belts[joint.lane]
   room = belt.lane.room_behind(joint.position)
-  has_woken = match @turns.get(joint) {
+  has_woken = match @turn_at(joint) {
     some(turn) => @wake_in_turn(edit tick, feeder, joint, turn, room, round)
     none => tick.schedule.wake_first(feeder, room, round)
   }
@@ -248,6 +248,11 @@ fn Network.wake_in_turn(
   }
 
   false
+}
+
+// A network in which no joint takes turns doesn't pay for hashing the joint.
+inline fn Network.turn_at(self, joint: Joint) -> Size? {
+  if @turns.is_empty() { none } else { @turns.get(joint) }
 }
 
 spec fn Tick.is_for(self, network: Network<T>) -> Bool {

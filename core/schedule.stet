@@ -57,6 +57,8 @@ pub fn Schedule.new(joints: [Joint?], has_turns: Bool) -> Schedule {
   claim if has_turns { result.arrival_count == joints.size }
 
   var numbers = Map<Joint?, Size>(), groups = List<List<Size>>(), lanes = List<Entry>()
+  numbers.reserve(joints.size)
+  lanes.reserve(joints.size)
   for lane, joint in joints {
     invariant lanes.size == lane and groups.size <= lane
     invariant every _, number in numbers { number < groups.size }
