@@ -26,6 +26,7 @@ pub type Network<T: Owned> {
   claim every belt in @belts {
     if belt.joint is some(joint) { belt.exit == :closed and is_on_a_lane(joint, @belts) }
   }
+  claim every pub method except [set_turns, advance, get] { identical(@turns, old @turns) }
 
 // A joined exit is closed too, since it holds items in the same way.
 type Belt<T: Owned> { lane: Lane<T>, speed: Distance, exit: Exit = :closed, joint: Joint? = none }
@@ -87,6 +88,17 @@ pub fn Network.join(edit self, from: LaneId, to: LaneId, position: Int) fails Re
 // isn't strictly between the lane's ends, this fails and changes nothing.
 pub fn Network.set_turns(edit self, id: LaneId, position: Int, is_on: Bool) fails Refusal {
   require @has(id)
+  claim succeeds == (0 < position < @belts[Int(id)].lane.length())
+  claim if fails reason { reason == :off_lane and identical(self, old self) }
+  claim identical(@belts, old @belts)
+  claim every other: Joint {
+    was = (old @turns).get(other)
+    if succeeds and other.lane == Int(id) and other.position == position {
+      if is_on { @turns.get(other) == (was else 0) } else { not @turns.has(other) }
+    } else {
+      @turns.get(other) == was
+    }
+  }
 
   joint = @joint_at(id, position) else fail :off_lane
   if not is_on { @turns.swap_remove(joint) } else if not @turns.has(joint) { @turns[joint] = 0 }
@@ -94,6 +106,9 @@ pub fn Network.set_turns(edit self, id: LaneId, position: Int, is_on: Bool) fail
 
 pub fn Network.has_turns(self, id: LaneId, position: Int) -> Bool {
   require @has(id)
+  claim result
+    == (0 < position < @belts[Int(id)].lane.length()
+      and @turns.has(Joint { lane: Int(id), position }))
 
   @joint_at(id, position) is some(joint) and @turns.has(joint)
 }
@@ -130,7 +145,7 @@ pub fn Network.jam(self, id: LaneId) -> Refusal? {
 // Runs every lane for a number of ticks. Returns the items that left by open exits, in the order
 // that they left. Of those that left together, the one from the earliest added lane is first.
 pub fn Network.advance(edit self, ticks: Ticks) -> List<Departure<T>> {
-  claim @has_same_layout(old self)
+  claim @has_same_layout(old self) and @keeps_turns(old self)
   claim every value: T, length: Int {
     @tally(value, length) + tally_of(result, value, length) == (old self).tally(value, length)
   }
@@ -139,6 +154,7 @@ pub fn Network.advance(edit self, ticks: Ticks) -> List<Departure<T>> {
   var departures = List<Departure<T>>(), tick = Tick(self)
   for done in 0..ticks {
     invariant tick.is_for(self) and tick.leaving.is_empty() and @has_same_layout(old self)
+    invariant @keeps_turns(old self)
 
     @run(edit tick)
     tick.report(done + 1, edit departures)
@@ -188,6 +204,17 @@ spec fn is_on_a_lane<T: Owned>(joint: Joint, belts: [Belt<T>]) -> Bool {
 
 spec fn Network.leads_to(self, number: Int, joint: Joint) -> Bool {
   0 <= number < @belts.size and @belts[number].joint == joint
+}
+
+// Whether turns are on at the same joints as before, and any turn that has moved is now just after
+// one of its own joint's feeders.
+pub spec fn Network.keeps_turns(self, before: Network<T>) -> Bool {
+  @turns.size == before.turns.size and every joint: Joint {
+    @turns.get(joint) == before.turns.get(joint)
+      or (before.turns.has(joint)
+        and @turns.get(joint) is some(turn)
+        and @leads_to(turn - 1, joint))
+  }
 }
 
 // Whether the lanes, with their lengths, gates, speeds and exits, are as they were before.

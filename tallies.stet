@@ -31,10 +31,13 @@ spec fn tally_first<T: Owned>(lane: Lane<T>, count: Int, value: T, length: Int) 
 
 // Whether part of a tick has only moved items, along and between the lanes or to `tick.leaving`.
 spec fn Network.keeps_items(self, tick: Tick<T>, before: Network<T>, old_tick: Tick<T>) -> Bool {
-  tick.is_for(self) and @has_same_layout(before) and every value: T, length: Int {
-    @tally(value, length) + tally_leaving(tick.leaving, value, length)
-      == before.tally(value, length) + tally_leaving(old_tick.leaving, value, length)
-  }
+  tick.is_for(self)
+    and @has_same_layout(before)
+    and @keeps_turns(before)
+    and every value: T, length: Int {
+      @tally(value, length) + tally_leaving(tick.leaving, value, length)
+        == before.tally(value, length) + tally_leaving(old_tick.leaving, value, length)
+    }
 }
 
 spec fn Network.differs_only_at(self, other: Network<T>, number: Int) -> Bool {

@@ -176,7 +176,13 @@ fn Network.try_crossing(
 // Moves the item that touches a lane's exit to its joint if it fits, and says whether it did.
 fn Network.cross(edit self, number: Size, joint: Joint) -> Bool {
   proved require @leads_to(number, joint)
-  claim @has_same_layout(old self)
+  claim @has_same_layout(old self) and @keeps_turns(old self)
+  claim every other: Joint {
+    was = (old @turns).get(other)
+    @turns.get(other)
+      == if result and other == joint and was is not none { number + 1 } else { was }
+  }
+
   claim every value: T, length: Int { @tally(value, length) == (old self).tally(value, length) }
 
   length = @belts[number].lane.length_at_exit() else return false
