@@ -59,5 +59,9 @@ fn main() {
   plant = loaded_belts()
   plant.set_exit(LaneId(0), :open)
   for i in 1..belt_count { plant.join(LaneId(i), LaneId((i - 1) / 2), longest_item) }
+  var with_turns = copy plant
   report("Merging in pairs, down to one belt", edit plant, ticks)
+
+  for i in 0..belt_count { with_turns.set_turns(LaneId(i), longest_item, true) }
+  report("The same, taking turns", edit with_turns, ticks)
 }

@@ -1,5 +1,5 @@
 #!/bin/sh
-# Runs 200 joined belts in an optimized build. The expected output came from an earlier network,
+# Runs 200 joined belts in an optimized build. The checksums came from simpler programs,
 # which ran every round.
 set -eu
 folder=$(mktemp -d)
@@ -9,4 +9,5 @@ stet build bench/network.stet -o "$folder/network"
 diff - "$folder/output" <<END
 One loop: 13 waiting, checksum 11395878863076823695
 Merging in pairs, down to one belt: 169 waiting, checksum 5898254916797506810
+The same, taking turns: 190 waiting, checksum 16984124309929445156
 END
