@@ -1,7 +1,7 @@
 # Notes
 
 ## Open questions about the spec
-- **Should a joint be held for a feeder whose item can't cross?** The ticket gives the turn to the next feeder "that has an item at its exit". That item may not fit, or its lane may be gated or not running. Holding the joint for it would break rule 12, perhaps for good, so here it's passed over. The price is that a long item, or one on a slow lane, can miss turn after turn.
+- **Should a joint be held for a feeder whose item can't cross?** The ticket gives the turn to the next feeder "that has an item at its exit". That item may not fit, or its lane may be gated or not running. Holding the joint for it would break rule 12, perhaps for good, so here it's passed over. The price is that a long item, or one on a slow lane, can miss turn after turn: if feeders at speeds 1, 2 and 3 keep a lane at speed 1 full, the slowest delivers nothing, since it's never running when there's room.
 
 ## Rules that must always hold
 1. Items never overlap or overtake, and none is lost or repeated.

@@ -33,6 +33,8 @@ fn main() {
   feeder = plant.add(belt, 7)
   trunk = plant.add(Lane(5), 2)
   plant.join(feeder, trunk, 3)
+  plant.set_turns(trunk, 3, true)
+  Console.print("{plant.has_turns(trunk, 3)}")
   plant.remove_gate(feeder, 9)
   _ = plant.advance(3)
   if plant.jam(feeder) is some(reason) { Console.print("{reason}") }
@@ -48,6 +50,7 @@ p15 left
 p5 is on 6..9
 last is on 3..6
 [11, 0, 3] [9] true false
+true
 another item is in the way
 p5 left in tick 1
 last left in tick 2

@@ -195,6 +195,18 @@ test "an item becomes next as soon as a crossing takes the room from the one bef
   expect shown(plant, a) == "b2 7..9, c1 2..4"
 }
 
+test "the README's feeders take turns" {
+  var plant = trunk_of(10)
+  plant.set_exit(a, :open)
+  for name in ["red", "green", "blue"] {
+    feeder = plant.add(Lane(4), 1)
+    for start in [0, 2] { plant.insert(feeder, start, 2, name) }
+    plant.join(feeder, a, 2)
+  }
+
+  expect delivered(edit plant, 20) == "red green blue red green blue"
+}
+
 const k = 1_000_000_000_000
 
 test "turns in fine units take no longer" {
