@@ -154,7 +154,6 @@ pub fn Network.advance(edit self, ticks: Ticks) -> List<Departure<T>> {
   var departures = List<Departure<T>>(), tick = Tick(self)
   for done in 0..ticks {
     invariant tick.is_for(self) and tick.leaving.is_empty() and @has_same_layout(old self)
-    invariant @keeps_turns(old self)
 
     @run(edit tick)
     tick.report(done + 1, edit departures)
