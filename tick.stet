@@ -239,7 +239,7 @@ fn Network.wake_in_turn(
   round: Distance,
 ) -> Bool {
   proved require tick.is_for(self) and feeder < @belts.size
-  proved require not @turns.is_empty() and room <= joint.position
+  proved require @turns.size > 0 and room <= joint.position
   claim tick.is_for(self)
 
   while tick.schedule.next_in_turn(feeder, turn, room) is some((number, length)) {
@@ -264,6 +264,6 @@ inline fn Network.turn_at(self, joint: Joint) -> Size? {
 spec fn Tick.is_for(self, network: Network<T>) -> Bool {
   @schedule.lane_count() == network.belts.size
     and @progress.size == network.belts.size
-    and (network.turns.is_empty()
+    and (network.turns.size == 0
       or @schedule.arrival_count == @landings.lane_count() == network.belts.size)
 }

@@ -70,7 +70,7 @@ pub fn MinTree.first_from(self, start: Size, limit: Distance) -> Size? {
 }
 
 fn MinTree.first_under(self, top: Int, limit: Distance) -> Size {
-  proved require 0 < top < @nodes.size and @nodes[top] <= u64(limit)
+  proved require 0 < top < @nodes.size and @nodes[top] <= limit
   claim @holds_at_most(result, limit)
 
   var node = top
