@@ -42,11 +42,11 @@ fn shown(plant: Network<Text>, id: LaneId) -> Text {
   plant.lane(id).items().map(item => "{item.value} {item.start}..{item.end}").join(", ")
 }
 
-// Advances, and returns what left. The trunk has to be busy, so that an item leaves in tick 9 and
-// in every second tick after it.
-fn delivered(edit plant: Network<Text>, ticks: Int) -> Text {
+// Advances, and returns what left. The trunk has to be busy, so that an item leaves in tick `first`
+// and at every `step` after it.
+fn delivered(edit plant: Network<Text>, ticks: Int, first: Int = 9, step: Int = 2) -> Text {
   departures = plant.advance(ticks)
-  for i, item in departures { expect item.tick == 9 + 2 * i }
+  for i, item in departures { expect item.tick == first + step * i }
   departures.map(item => item.value).join(" ")
 }
 
@@ -83,9 +83,42 @@ test "busy feeders share a joint evenly" {
   expect hour_of_deliveries([2, 3, 4]) == [599, 598, 599]
 }
 
-// The trunk only makes room by the second round of a tick. See the open question in NOTES.md.
-test "a feeder misses its turns if it's never running when there's room" {
-  expect hour_of_deliveries([1, 2, 3]) == [0, 897, 898]
+// The trunk only makes room by the second round of a tick.
+test "a feeder gets its turns even if it's never running when there's room" {
+  expect hour_of_deliveries([1, 2, 3]) == [599, 599, 598]
+}
+
+test "a slower feeder takes its turns, unless it's stopped" {
+  var plant = merge_of([full, full, full])
+  for (id, speed) in [(a, 2), (b, 2), (c, 3), (d, 3)] { plant.set_speed(id, speed) }
+  var without_turns = copy plant, stopped = copy plant
+  without_turns.set_turns(a, 2, false)
+  stopped.set_speed(b, 0)
+
+  expect delivered(edit plant, 13, first: 5, step: 1) == "b1 c1 d1 b2 c2 d2 b3 c3 d3"
+  expect delivered(edit without_turns, 13, first: 5, step: 1) == "b1 c1 c2 c3 d1 d2 d3 b2 b3"
+  expect delivered(edit stopped, 13, first: 5, step: 1) == "c1 d1 c2 d2 c3 d3"
+}
+
+test "feeders at nearly the same speed deliver as many totes in an hour" {
+  var plant = Network<LaneId>.new(), sources = List<LaneId>()
+  plant.set_exit(plant.add(Lane(6000), 600), :open)
+  plant.set_turns(a, 600, true)
+  for speed in [600, 601, 601] {
+    id = plant.add(Lane(1800), speed)
+    for start in [1200, 600, 0] { plant.insert(id, start, 600, id) }
+    plant.join(id, a, 600)
+  }
+
+  for _ in 0..3600 {
+    for id in [b, c, d] {
+      if plant.lane(id).fits(0, 600) { plant.insert(id, 0, 600, id) }
+    }
+
+    for item in plant.advance(1) { sources.push(item.value) }
+  }
+
+  expect [b, c, d].map(id => sources.count(source => source == id)) == [1197, 1197, 1197]
 }
 
 test "an empty feeder is passed over" {
