@@ -64,9 +64,18 @@ fn Model.jam(self, number: Int) -> Refusal? {
   @lanes[to].refusal(parcel)
 }
 
+// Where turns are on, a feeder that isn't stopped may cross while any of its joint's feeders runs.
+fn Model.may_cross_in(self, from: ModelLane, round: Int) -> Bool {
+  if from.speed > 0 and from.outlet is :joined(to, position) and @lanes[to].turns.has(position) {
+    return @lanes.any(other => other.outlet == from.outlet and round <= other.speed)
+  }
+
+  round <= from.speed
+}
+
 fn Model.can_cross(self, number: Int, round: Int) -> Bool {
   from = @lanes[number]
-  round <= from.speed
+  @may_cross_in(from, round)
     and not from.gates.has(from.length)
     and @landing(number) is not none
     and @jam(number) is none

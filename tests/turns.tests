@@ -121,6 +121,33 @@ test "feeders at nearly the same speed deliver as many totes in an hour" {
   expect [b, c, d].map(id => sources.count(source => source == id)) == [1197, 1197, 1197]
 }
 
+type Speed = Int where 1 <= it <= 12
+type Speeds = List<Speed> where 1 <= it.size <= 6
+
+// This says nothing of rounds, so that it can't share a mistake in their rules.
+test "feeders that always have an item waiting go strictly in turn, whatever their speeds" (
+  trunk_speed: Speed,
+  speeds: Speeds,
+) {
+  // The trunk has a gap for one item every two ticks, so the slowest feeder has time to close up.
+  (count, pitch) = (4 * speeds.size, 2 * trunk_speed)
+  joint = count * pitch
+  var plant = Network<LaneId>.new()
+  plant.set_exit(plant.add(Lane(joint + 1), trunk_speed), :open)
+  plant.set_turns(a, joint, true)
+  for i in 0..count { plant.insert(a, i * pitch + 1, pitch - 1, a) }
+  for speed in speeds {
+    id = plant.add(Lane(count), speed)
+    for start in 0..count { plant.insert(id, start, 1, id) }
+    plant.join(id, a, joint)
+  }
+
+  // This empty feeder is running whenever a gap passes.
+  plant.join(plant.add(Lane(1), trunk_speed), a, joint)
+  sources = plant.advance(2 * count + 1).map(item => item.value).filter(id => id != a)
+  expect sources.first_items(count) == List.filled_by(count, i => LaneId(1 + i % speeds.size))
+}
+
 test "an empty feeder is passed over" {
   var plant = merge_of([full, [], [4]])
   expect delivered(edit plant, 15) == "b1 d1 b2 b3"
