@@ -24,7 +24,7 @@ In a network:
 12. No item is lost, repeated or changed at a joint, and none waits there in a round in which it can cross.
 13. Advancing in two steps equals advancing once by their sum, if nothing is changed in between. Only the count of ticks starts again.
 14. A tick ends as if it were made of rounds, where a lane of speed s runs in the first s. In each round items cross, and then each running lane advances by 1.
-15. An item can cross if its lane is running, its front touches the joined exit, no gate stands at that exit, and it could be inserted with its front at the joint. It crosses whole, and uses no distance. An item on a lane that's joined to itself can be in its own way. While any can cross, one does: of the items that are next at their joints, the one on the earliest added lane.
+15. An item can cross if its lane is running, its front touches the joined exit, no gate stands at that exit, and it could be inserted with its front at the joint. Where turns are on, its lane needn't be running: it's enough that its speed isn't 0, and that any of that joint's feeders is running, even an empty or gated one. It crosses whole, and uses no distance. An item on a lane that's joined to itself can be in its own way. While any can cross, one does: of the items that are next at their joints, the one on the earliest added lane.
 16. A joint is strictly between its lane's ends.
 17. The items that leave are returned in order of tick, then round, then the lane added earlier.
 18. An advance may take time for each tick on each lane, and for each item that crosses, leaves, or passes a joint where another waits. It takes none for each unit of distance, even while an item waits. A crossing, or a look at a blocked joint, may take time for each gate and queue on its lanes.

@@ -319,8 +319,9 @@ test "a turn doesn't visit the other feeders, even those that are passed over" {
   for id in 0..many { plant.set_speed(add_feeder(edit plant, trunk, 10, 5, id), 1) }
   for _ in 0..2 { plant.join(plant.add(packed_lane(many), k), trunk, 10) }
 
-  // The slow lanes only run in the first round, so just one of them gets a turn.
-  expect plant.advance(1).map(item => item.value) == [0] + List.filled_by(2 * many, i => i / 2)
+  // The slow lanes only run in the first round, but each of them gets its turn.
+  expect plant.advance(1).map(item => item.value)
+    == List.filled_by(many, id => id) + List.filled_by(2 * many, i => i / 2)
 }
 
 test "a crossing doesn't visit the other joints where turns are on" {

@@ -24,8 +24,13 @@ fn Tick.new(network: Network<T>) -> Tick<T> {
 
   joints = network.belts.map(belt => belt.joint)
   has_turns = not network.turns.is_empty()
+  var schedule = Schedule(joints, has_turns)
+  if has_turns {
+    for number, belt in network.belts { schedule.note_speed(number, belt.speed) }
+  }
+
   Tick {
-    schedule: Schedule(joints, has_turns),
+    schedule,
     landings: if has_turns { Landings(joints) } else { Landings([]) },
     progress: List<Distance>.filled(network.belts.size, 0),
   }
@@ -111,7 +116,7 @@ fn Network.catch_up(edit self, edit tick: Tick<T>, number: Size, round: Distance
   tick.progress[number] = end
 }
 
-// Plans for when a lane's first item reaches its joined exit, if it's still running then. Unless
+// Plans for when a lane's first item reaches its joined exit, if it may still cross then. Unless
 // it has to wait for its turn, it tries to cross at once.
 fn Network.plan_arrival(self, edit tick: Tick<T>, number: Size) {
   proved require tick.is_for(self) and number < @belts.size
@@ -120,12 +125,12 @@ fn Network.plan_arrival(self, edit tick: Tick<T>, number: Size) {
   belt = @belts[number]
   joint = belt.joint else return
   distance = belt.lane.distance_to_exit() else return
-  if distance >= belt.speed - tick.progress[number] { return }
+  if distance > belt.speed - tick.progress[number] { return }
   round = tick.progress[number] + distance
-  if @turn_at(joint) is not none {
+  if @turn_at(joint) is none {
+    if round < belt.speed { tick.schedule.plan_crossing(number, round) }
+  } else if belt.speed > 0 and round < tick.schedule.top_speed(number) {
     tick.schedule.plan_arrival(number, round)
-  } else {
-    tick.schedule.plan_crossing(number, round)
   }
 }
 
@@ -139,7 +144,7 @@ fn Network.arrive(edit self, edit tick: Tick<T>, number: Size, round: Distance) 
   tick.schedule.plan_review(number, round)
 }
 
-// Takes the item at a running lane's exit across, or else has it wait.
+// Takes the item at a lane's exit across, or else has it wait.
 fn Network.try_crossing(
   edit self,
   edit tick: Tick<T>,
@@ -150,7 +155,8 @@ fn Network.try_crossing(
   proved require tick.is_for(self) and @leads_to(number, joint)
   claim @keeps_items(tick, old self, old tick)
 
-  if round >= @belts[number].speed { return }
+  // Where turns are on, the item was only woken if it may cross in this round.
+  if round >= @belts[number].speed and @turn_at(joint) is none { return }
   @catch_up(edit tick, number, round)
   length = @belts[number].lane.length_at_exit() else return
   if not @cross(number, joint) {
@@ -210,6 +216,7 @@ fn Network.review(self, edit tick: Tick<T>, feeder: Size, joint: Joint, round: D
   belt = @belts[joint.lane]
   room = belt.lane.room_behind(joint.position)
   has_woken = match @turn_at(joint) {
+    some(_) if round >= tick.schedule.top_speed(feeder) => return
     some(turn) => @wake_in_turn(edit tick, feeder, joint, turn, room, round)
     none => tick.schedule.wake_first(feeder, room, round)
   }
@@ -242,18 +249,10 @@ fn Network.wake_in_turn(
   proved require @turns.size > 0 and room <= joint.position
   claim tick.is_for(self)
 
-  while tick.schedule.next_in_turn(feeder, turn, room) is some((number, length)) {
-    if round < @belts[number].speed {
-      tick.schedule.plan_crossing(number, round)
-      tick.landings.book(number, joint.position - length)
-      return true
-    }
-
-    // Its lane won't run again in this tick.
-    tick.schedule.set_waiting(number, none)
-  }
-
-  false
+  (number, length) = tick.schedule.next_in_turn(feeder, turn, room) else return false
+  tick.schedule.plan_crossing(number, round)
+  tick.landings.book(number, joint.position - length)
+  true
 }
 
 // A network in which no joint takes turns doesn't pay for hashing the joint.

@@ -33,8 +33,14 @@ pub type Schedule {
   claim every junction in @junctions { junction.is_valid(@lanes.size) }
   claim every entry in @lanes { entry.is_valid(@junctions) }
 
-// The lanes that feed one joint, in order, and the length of the item that waits on each.
-type Junction { feeders: List<Size>, waiting: MinTree }
+type Junction {
+  // The lanes that feed one joint, in order, and the length of the item that waits on each.
+  feeders: List<Size>,
+  waiting: MinTree,
+
+  // The speed of the fastest. It's only noted in a network that has turns.
+  top_speed: Distance = 0,
+}
 
 type Entry {
   // The junction that the lane feeds, and its rank among the feeders.
@@ -82,6 +88,20 @@ pub fn Schedule.new(joints: [Joint?], has_turns: Bool) -> Schedule {
   arrival_count = if has_turns { lanes.size } else { 0 }
   rounds = MinTree(arrival_count + junctions.size + lanes.size)
   Schedule { rounds, arrival_count, junctions, lanes }
+}
+
+pub fn Schedule.note_speed(edit self, lane: Size, speed: Distance) {
+  proved require lane < @lane_count()
+
+  edit junction = @junctions[@lanes[lane].junction]
+  junction.top_speed = max(junction.top_speed, speed)
+}
+
+// Returns the speed of a joint's fastest feeder.
+pub fn Schedule.top_speed(self, feeder: Size) -> Distance {
+  proved require feeder < @lane_count()
+
+  @junctions[@lanes[feeder].junction].top_speed
 }
 
 // Removes and returns the first task.

@@ -85,7 +85,7 @@ test "busy feeders share a joint evenly" {
 
 // The trunk only makes room by the second round of a tick.
 test "a feeder gets its turns even if it's never running when there's room" {
-  expect hour_of_deliveries([1, 2, 3]) == [599, 599, 598]
+  expect hour_of_deliveries([1, 2, 3]) == [598, 598, 599]
 }
 
 test "a slower feeder takes its turns, unless it's stopped" {
@@ -133,7 +133,7 @@ test "feeders that always have an item waiting go strictly in turn, whatever the
   (count, pitch) = (4 * speeds.size, 2 * trunk_speed)
   joint = count * pitch
   var plant = Network<LaneId>.new()
-  plant.set_exit(plant.add(Lane(joint + 1), trunk_speed), :open)
+  plant.set_exit(plant.add(Lane(joint + pitch), trunk_speed), :open)
   plant.set_turns(a, joint, true)
   for i in 0..count { plant.insert(a, i * pitch + 1, pitch - 1, a) }
   for speed in speeds {
@@ -144,7 +144,7 @@ test "feeders that always have an item waiting go strictly in turn, whatever the
 
   // This empty feeder is running whenever a gap passes.
   plant.join(plant.add(Lane(1), trunk_speed), a, joint)
-  sources = plant.advance(2 * count + 1).map(item => item.value).filter(id => id != a)
+  sources = plant.advance(2 * count + 2).map(item => item.value).filter(id => id != a)
   expect sources.first_items(count) == List.filled_by(count, i => LaneId(1 + i % speeds.size))
 }
 
