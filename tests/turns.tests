@@ -1,5 +1,5 @@
 // Feeders that take turns at a joint.
-import lane { Lane }
+import lane { Exit, Lane }
 import network { LaneId, Network }
 
 // The trunk is added first, and the others feed it.
@@ -153,9 +153,43 @@ test "an empty feeder is passed over" {
   expect delivered(edit plant, 15) == "b1 d1 b2 b3"
 }
 
-test "a late arrival takes its place in the round" {
+test "a late arrival goes ahead of those that have crossed" {
   var plant = merge_of([full, [0], full])
-  expect delivered(edit plant, 21) == "b1 d1 b2 c1 d2 b3 d3"
+  expect delivered(edit plant, 21) == "b1 d1 c1 b2 d2 b3 d3"
+}
+
+test "a feeder that's passed over at a short gap gets the next long one" {
+  var plant = Network<LaneId>.new()
+  plant.set_exit(plant.add(Lane(5010), 1), :open)
+  plant.set_turns(a, 5000, true)
+  for i in 0..1000 {
+    for start in [5 * i, 5 * i + 2] { plant.insert(a, start, 1, a) }
+  }
+
+  for length in [2, 2, 1] {
+    id = plant.add(Lane(2000), 1)
+    for start in 0..2000 by length { plant.insert(id, start, length, id) }
+    plant.join(id, a, 5000)
+  }
+
+  left = plant.advance(3600)
+  expect [a, b, c, d].map(id => left.count(item => item.value == id)) == [1436, 359, 359, 718]
+}
+
+test "a feeder keeps its place while it's gated" {
+  var plant = merge_of([full, full, full])
+  plant.place_gate(c, 6)
+  _ = plant.advance(4)
+  plant.remove_gate(c, 6)
+  expect delivered(edit plant, 21, first: 5) == "b1 d1 c1 b2 d2 c2 b3 d3 c3"
+}
+
+test "a feeder's last crossing still counts when it's joined back" {
+  var plant = merge_of([full, full, full])
+  _ = plant.advance(2)
+  if each(false, true) { plant.join(b, c, 2) } else { plant.set_exit(b, each(Exit.all)) }
+  plant.join(b, a, 2)
+  expect delivered(edit plant, 23, first: 7) == "b1 c1 d1 b2 c2 d2 b3 c3 d3"
 }
 
 test "feeders that take turns back up" {
