@@ -16,8 +16,8 @@ type ModelLane {
   parcels: List<Parcel> = [],
   gates: Set<Int> = Set(),
 
-  // The positions where turns are on, and the lane that crossed at each last, if one has.
-  turns: Map<Int, Int?> = Map(),
+  // The positions where turns are on, and the lane of every crossing at each since then, in order.
+  turns: Map<Int, List<Int>> = Map(),
 }
 
 fn ModelLane.refusal(self, parcel: Parcel) -> Refusal? {
@@ -81,16 +81,13 @@ fn Model.can_cross(self, number: Int, round: Int) -> Bool {
     and @jam(number) is none
 }
 
+// Of the lanes that can cross, returns the one that crossed longest ago, or else the earliest.
 fn Model.next_at(self, to: Int, position: Int, round: Int) -> Int? {
-  first = if @lanes[to].turns.get(position) is some(some(last)) { last + 1 } else { 0 }
-  for offset in 0..@lanes.size {
-    number = (first + offset) % @lanes.size
-    if @lanes[number].outlet == :joined(to, position) and @can_cross(number, round) {
-      return number
-    }
-  }
-
-  none
+  crossings = @lanes[to].turns.get(position) else []
+  List
+    .filled_by(@lanes.size, number => number)
+    .filter(number => @lanes[number].outlet == :joined(to, position) and @can_cross(number, round))
+    .min_by(number => (crossings.find_last_where(each => each == number) else -1, number))
 }
 
 fn Model.cross_first(edit self, round: Int) -> Bool {
@@ -99,7 +96,7 @@ fn Model.cross_first(edit self, round: Int) -> Bool {
     if @next_at(to, parcel.end, round) != number { continue }
     @lanes[number].parcels.remove(0)
     @lanes[to].insert(parcel)
-    if @lanes[to].turns.has(parcel.end) { @lanes[to].turns[parcel.end] = number }
+    if @lanes[to].turns.has(parcel.end) { @lanes[to].turns[parcel.end].push(number) }
     return true
   }
 
@@ -181,7 +178,7 @@ fn Pair.apply(edit self, pick: Pick, step: Step) {
     :set_turns(position, is_on) if 0 < position < @model.lanes[number].length => {
       @real.set_turns(id, position, is_on)
       edit turns = @model.lanes[number].turns
-      if is_on { _ = turns.get_or_insert(position, none) } else { turns.swap_remove(position) }
+      if is_on { _ = turns.get_or_insert(position, []) } else { turns.swap_remove(position) }
     }
     :set_turns(position, is_on) => expect @real.set_turns(id, position, is_on) fails :off_lane
     :insert(start, length) => {
@@ -313,6 +310,24 @@ test "they agree on who goes next at crowded joints" (seed: u32) {
     }
 
     pair.apply(trunk, :set_speed(rng.below(30)))
+    pair.apply(0, :advance(1, rng.below(2)))
+  }
+}
+
+// Each feeder crosses many times in one advance, is often passed over, and comes and goes.
+test "they agree on the order of busy feeders that move between joints" (seed: u32) {
+  var rng = random.new(seed), pair = Pair {}
+  count = 3 + rng.below(4)
+  for _ in 0..count { pair.apply(0, :add(16, 30)) }
+  pair.apply(0, :set_exit(:open))
+  for _ in 0..8 {
+    for position in [3, 9] { pair.apply(0, :set_turns(position, rng.below(8) > 0)) }
+    for pick in 1..count {
+      pair.apply(pick, :join(0, [3, 9][rng.below(2)]))
+      pair.apply(pick, :set_speed(rng.below(31)))
+      for _ in 0..6 { pair.apply(pick, :insert(rng.below(16), 1 + rng.below(3))) }
+    }
+
     pair.apply(0, :advance(1, rng.below(2)))
   }
 }
