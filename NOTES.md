@@ -1,7 +1,7 @@
 # Notes
 
 ## Open questions about the spec
-- **Should a joint be held for a feeder whose item can't cross?** The ticket gives the turn to the next feeder "that has an item at its exit". That item may not fit, or its lane may be gated or not running. Holding the joint for it would break rule 12, perhaps for good, so here it's passed over. The price is that a long item, or one on a slow lane, can miss turn after turn: if feeders at speeds 1, 2 and 3 keep a lane at speed 1 full, the slowest delivers nothing, since it's never running when there's room.
+None.
 
 ## Rules that must always hold
 1. Items never overlap or overtake, and none is lost or repeated.
@@ -28,8 +28,8 @@ In a network:
 16. A joint is strictly between its lane's ends.
 17. The items that leave are returned in order of tick, then round, then the lane added earlier.
 18. An advance may take time for each tick on each lane, and for each item that crosses, leaves, or passes a joint where another waits. It takes none for each unit of distance, even while an item waits. A crossing, or a look at a blocked joint, may take time for each gate and queue on its lanes.
-19. The next at a joint is one of the items that can cross there. With turns off, it's the one on the earliest added lane. With turns on, it's the first after the lane that crossed there last, in the order of adding, and after the last feeder comes the first again.
-20. Each joint has its own turn, and only a crossing at that joint moves it on.
+19. The next at a joint is one of the items that can cross there. With turns off, it's the one on the earliest added lane. With turns on, it's the one whose lane crossed there longest ago. Those that haven't crossed there since turns were switched on come before the rest, the earliest added first. A joint is never held for a feeder.
+20. Each joint has its own order, and while turns stay on there, only a crossing at that joint changes it.
 21. A network in which no joint takes turns doesn't pay for them in time.
 
 ## Other rules
@@ -40,6 +40,4 @@ In a network:
 - A stretch that's empty, backward or off the lane holds no items, and asking about one isn't an error.
 - Asking why an item waits only looks at the joint. A gate at its exit, a speed of 0, or whose turn it is doesn't change the answer.
 - Turns are off at first. The setting belongs to a lane and a position, whichever lanes are joined there now or later. Switching it either way is refused as `:off_lane` unless that's strictly between the lane's ends, and asking about such a position gives no.
-- Switching turns on starts from the earliest added feeder, but changes nothing if they're on already.
-- The turn goes on from the lane that crossed last, even if that lane has since been joined elsewhere.
 - A lane's id is its number in the order of adding, from 0. Passing one that the network doesn't have is a bug, which panics.

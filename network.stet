@@ -9,6 +9,7 @@ part tallies, tick
 
 import ./core/landings { Landings }
 import ./core/schedule { Joint, Schedule }
+import ./core/turns { Crossing, Turns }
 import ./lane { Departed, Distance, Exit, Lane, Length, Refusal, Removed }
 
 // Lanes are numbered from 0, in the order that they were added.
@@ -19,9 +20,8 @@ pub type Ticks = Int where it >= 0
 pub type Network<T: Owned> {
   belts: List<Belt<T>>,
 
-  // The joints where turns are on. Each has its turn, which is the number of the first lane to
-  // consider there. That lane needn't be a feeder, or even exist.
-  turns: Map<Joint, Size> = Map(),
+  // The joints where turns are on.
+  turns: Map<Joint, Turns> = Map(),
 }
   claim every belt in @belts {
     if belt.joint is some(joint) { belt.exit == :closed and is_on_a_lane(joint, @belts) }
@@ -92,16 +92,24 @@ pub fn Network.set_turns(edit self, id: LaneId, position: Int, is_on: Bool) fail
   claim if fails reason { reason == :off_lane and identical(self, old self) }
   claim identical(@belts, old @belts)
   claim every other: Joint {
-    was = (old @turns).get(other)
-    if succeeds and other.lane == Int(id) and other.position == position {
-      if is_on { @turns.get(other) == (was else 0) } else { not @turns.has(other) }
+    is_named = other.lane == Int(id) and other.position == position
+    if succeeds and is_named and is_on != (old @turns).has(other) {
+      if is_on {
+        @turns.get(other) is some(turns) and turns.is_fresh()
+      } else {
+        not @turns.has(other)
+      }
     } else {
-      @turns.get(other) == was
+      identical(@turns.get(other), (old @turns).get(other))
     }
   }
 
   joint = @joint_at(id, position) else fail :off_lane
-  if not is_on { @turns.swap_remove(joint) } else if not @turns.has(joint) { @turns[joint] = 0 }
+  if not is_on {
+    @turns.swap_remove(joint)
+  } else if not @turns.has(joint) {
+    @turns[joint] = Turns()
+  }
 }
 
 pub fn Network.has_turns(self, id: LaneId, position: Int) -> Bool {
@@ -205,14 +213,17 @@ spec fn Network.leads_to(self, number: Int, joint: Joint) -> Bool {
   0 <= number < @belts.size and @belts[number].joint == joint
 }
 
-// Whether turns are on at the same joints as before, and any turn that has moved is now just after
-// one of its own joint's feeders.
+// Whether turns are on at the same joints as before, and at each only its own feeders have lost
+// their places.
 pub spec fn Network.keeps_turns(self, before: Network<T>) -> Bool {
   @turns.size == before.turns.size and every joint: Joint {
-    @turns.get(joint) == before.turns.get(joint)
-      or (before.turns.has(joint)
-        and @turns.get(joint) is some(turn)
-        and @leads_to(turn - 1, joint))
+    if before.turns.get(joint) is some(was) {
+      @turns.get(joint) is some(turns) and every one: Size, other: Size {
+        if was.is_before(one, other) { turns.is_before(one, other) or @leads_to(one, joint) }
+      }
+    } else {
+      not @turns.has(joint)
+    }
   }
 }
 

@@ -27,6 +27,7 @@ fn Tick.new(network: Network<T>) -> Tick<T> {
   var schedule = Schedule(joints, has_turns)
   if has_turns {
     for number, belt in network.belts { schedule.note_speed(number, belt.speed) }
+    schedule.sort_feeders(List.filled_by(joints.size, number => network.last_crossing(number)))
   }
 
   Tick {
@@ -34,6 +35,14 @@ fn Tick.new(network: Network<T>) -> Tick<T> {
     landings: if has_turns { Landings(joints) } else { Landings([]) },
     progress: List<Distance>.filled(network.belts.size, 0),
   }
+}
+
+// Returns a lane's last crossing at the joint that it feeds, or 0 if none counts there.
+fn Network.last_crossing(self, number: Size) -> Crossing {
+  proved require number < @belts.size
+
+  joint = @belts[number].joint else return 0
+  @turns.get(joint)?.last_crossing(number) else 0
 }
 
 // Runs every round. All that's left in `tick` afterward is the items that are leaving.
@@ -127,7 +136,7 @@ fn Network.plan_arrival(self, edit tick: Tick<T>, number: Size) {
   distance = belt.lane.distance_to_exit() else return
   if distance > belt.speed - tick.progress[number] { return }
   round = tick.progress[number] + distance
-  if @turn_at(joint) is none {
+  if not @takes_turns(joint) {
     if round < belt.speed { tick.schedule.plan_crossing(number, round) }
   } else if belt.speed > 0 and round < tick.schedule.top_speed(number) {
     tick.schedule.plan_arrival(number, round)
@@ -156,7 +165,7 @@ fn Network.try_crossing(
   claim @keeps_items(tick, old self, old tick)
 
   // Where turns are on, the item was only woken if it may cross in this round.
-  if round >= @belts[number].speed and @turn_at(joint) is none { return }
+  if round >= @belts[number].speed and not @takes_turns(joint) { return }
   @catch_up(edit tick, number, round)
   length = @belts[number].lane.length_at_exit() else return
   if not @cross(number, joint) {
@@ -165,7 +174,7 @@ fn Network.try_crossing(
   }
 
   if not @turns.is_empty() {
-    tick.schedule.set_waiting(number, none)
+    if @takes_turns(joint) { tick.schedule.send_back(number) }
     tick.landings.book(number, none)
     while tick.landings.take_spoiled(number, joint) is some(feeder) {
       tick.schedule.plan_review(feeder, round)
@@ -184,9 +193,11 @@ fn Network.cross(edit self, number: Size, joint: Joint) -> Bool {
   proved require @leads_to(number, joint)
   claim @has_same_layout(old self) and @keeps_turns(old self)
   claim every other: Joint {
-    was = (old @turns).get(other)
-    @turns.get(other)
-      == if result and other == joint and was is not none { number + 1 } else { was }
+    if result and other == joint and (old @turns).get(other) is some(was) {
+      @turns.get(other) is some(turns) and turns.has_sent_back(was, number)
+    } else {
+      identical(@turns.get(other), (old @turns).get(other))
+    }
   }
 
   claim every value: T, length: Int { @tally(value, length) == (old self).tally(value, length) }
@@ -202,7 +213,7 @@ fn Network.cross(edit self, number: Size, joint: Joint) -> Bool {
   proof gaining_adds_one(between, old self, number, item.start, item.end, carried)
   @belts[joint.lane].lane.insert(start, length, item.value) catch _ { never }
   proof gaining_adds_one(between, self, joint.lane, start, joint.position, carried)
-  if @turn_at(joint) is not none { @turns[joint] = number + 1 }
+  if not @turns.is_empty() and edit @turns.get(joint) is some(turns) { turns.note_crossing(number) }
   true
 }
 
@@ -215,13 +226,12 @@ fn Network.review(self, edit tick: Tick<T>, feeder: Size, joint: Joint, round: D
   if not tick.schedule.is_awaited(feeder) { return }
   belt = @belts[joint.lane]
   room = belt.lane.room_behind(joint.position)
-  has_woken = match @turn_at(joint) {
-    some(_) if round >= tick.schedule.top_speed(feeder) => return
-    some(turn) => @wake_in_turn(edit tick, feeder, joint, turn, room, round)
-    none => tick.schedule.wake_first(feeder, room, round)
+  if @takes_turns(joint) {
+    if round >= tick.schedule.top_speed(feeder) { return }
+    if @wake_in_turn(edit tick, feeder, joint, room, round) { return }
+  } else if tick.schedule.wake_first(feeder, room, round) {
+    return
   }
-
-  if has_woken { return }
 
   match belt.lane.wait_for_room(joint.position, belt.exit) {
     :distance(distance) => if distance <= belt.speed - round {
@@ -241,7 +251,6 @@ fn Network.wake_in_turn(
   edit tick: Tick<T>,
   feeder: Size,
   joint: Joint,
-  turn: Size,
   room: Distance,
   round: Distance,
 ) -> Bool {
@@ -249,15 +258,15 @@ fn Network.wake_in_turn(
   proved require @turns.size > 0 and room <= joint.position
   claim tick.is_for(self)
 
-  (number, length) = tick.schedule.next_in_turn(feeder, turn, room) else return false
+  (number, length) = tick.schedule.next_in_turn(feeder, room) else return false
   tick.schedule.plan_crossing(number, round)
   tick.landings.book(number, joint.position - length)
   true
 }
 
 // A network in which no joint takes turns doesn't pay for hashing the joint.
-inline fn Network.turn_at(self, joint: Joint) -> Size? {
-  if @turns.is_empty() { none } else { @turns.get(joint) }
+inline fn Network.takes_turns(self, joint: Joint) -> Bool {
+  not @turns.is_empty() and @turns.has(joint)
 }
 
 spec fn Tick.is_for(self, network: Network<T>) -> Bool {

@@ -3,6 +3,7 @@
 
 import ./chunk { Distance, Length }
 import ./min_tree { MinTree }
+import ./turns { Crossing }
 
 // Where a joined exit leads. An item crosses to have its front at the position.
 pub data Joint { lane: Size, position: Distance }
@@ -30,22 +31,25 @@ pub type Schedule {
 }
   claim @rounds.size == @arrival_count + @junctions.size + @lanes.size
   claim @arrival_count <= @lanes.size
-  claim every junction in @junctions { junction.is_valid(@lanes.size) }
+  claim every number, junction in @junctions { junction.is_valid(number, @lanes) }
   claim every entry in @lanes { entry.is_valid(@junctions) }
 
 type Junction {
-  // The lanes that feed one joint, in order, and the length of the item that waits on each.
+  // The lanes that feed one joint, in the order that they go, and the length of the item that waits
+  // on each. A lane that's sent to the back moves to the slot at `end`. Nothing waits in the slots
+  // from there on, or in those that a lane has left.
   feeders: List<Size>,
   waiting: MinTree,
+  end: Size,
 
   // The speed of the fastest. It's only noted in a network that has turns.
   top_speed: Distance = 0,
 }
 
 type Entry {
-  // The junction that the lane feeds, and its rank among the feeders.
+  // The junction that the lane feeds, and its slot among the feeders.
   junction: Size,
-  rank: Size,
+  slot: Size,
 
   // The total length that has crossed from its exit, and the joints that the queue there blocks.
   relief: Distance = 0,
@@ -68,23 +72,25 @@ pub fn Schedule.new(joints: [Joint?], has_turns: Bool) -> Schedule {
   for lane, joint in joints {
     invariant lanes.size == lane and groups.size <= lane
     invariant every _, number in numbers { number < groups.size }
-    invariant every group in groups {
-      group.size > 0 and every feeder in group { feeder < lane }
+    invariant every number, group in groups {
+      group.size > 0
+        and every feeder in group { feeder < lane and lanes[feeder].junction == number }
     }
 
     invariant every entry in lanes {
       entry.junction < groups.size
-        and entry.rank < groups[entry.junction].size
+        and entry.slot < groups[entry.junction].size
         and entry.stalls.size == 0
     }
 
     junction: Size = numbers.get_or_insert(joint, groups.size)
     if junction == groups.size { groups.push([]) }
-    lanes.push(Entry { junction, rank: groups[junction].size })
+    lanes.push(Entry { junction, slot: groups[junction].size })
     groups[junction].push(lane)
   }
 
-  junctions = groups.map(feeders => Junction { feeders, waiting: MinTree(feeders.size) })
+  junctions =
+    groups.map(feeders => Junction { feeders, waiting: MinTree(feeders.size), end: feeders.size })
   arrival_count = if has_turns { lanes.size } else { 0 }
   rounds = MinTree(arrival_count + junctions.size + lanes.size)
   Schedule { rounds, arrival_count, junctions, lanes }
@@ -102,6 +108,63 @@ pub fn Schedule.top_speed(self, feeder: Size) -> Distance {
   proved require feeder < @lane_count()
 
   @junctions[@lanes[feeder].junction].top_speed
+}
+
+// Puts each joint's feeders in the order of their last crossings. No item may be waiting yet.
+pub fn Schedule.sort_feeders(edit self, last_crossings: [Crossing]) {
+  proved require last_crossings.size == @lane_count()
+
+  for number in 0..@junctions.size { @sort_junction(number, last_crossings) }
+}
+
+fn Schedule.sort_junction(edit self, number: Size, last_crossings: [Crossing]) {
+  proved require number < @junctions.size and last_crossings.size == @lane_count()
+
+  edit feeders = @junctions[number].feeders
+  feeders.sort_by(lane => last_crossings[lane])
+  for slot, lane in feeders { @lanes[lane].slot = slot }
+}
+
+// Puts a lane after its joint's other feeders, with no item waiting.
+pub fn Schedule.send_back(edit self, lane: Size) {
+  proved require lane < @lane_count()
+
+  @set_waiting(lane, none)
+  number = @lanes[lane].junction
+  if @junctions[number].end == @junctions[number].feeders.size { @close_up(number) }
+  edit junction = @junctions[number]
+  junction.feeders[junction.end] = lane
+  @lanes[lane].slot = junction.end
+  junction.end += 1
+}
+
+// Moves a junction's feeders to its first slots, and leaves as many free behind them.
+fn Schedule.close_up(edit self, number: Size) {
+  proved require number < @junctions.size
+  claim @junctions[number].end < @junctions[number].feeders.size
+
+  edit junction = @junctions[number]
+  var feeders = List<Size>()
+  for slot, lane in junction.feeders {
+    invariant every each in feeders { each < @lanes.size and @lanes[each].junction == number }
+
+    if @lanes[lane].slot == slot { feeders.push(lane) }
+  }
+
+  var waiting = MinTree(max(2 * feeders.size, junction.feeders.size))
+  for slot, lane in feeders {
+    invariant every each, entry in @lanes {
+      entry.junction == old @lanes[each].junction and entry.is_valid(@junctions)
+    }
+
+    waiting.set(slot, junction.waiting.get(@lanes[lane].slot))
+    @lanes[lane].slot = slot
+  }
+
+  junction.end = feeders.size
+  feeders.grow_to(waiting.size, junction.feeders[0])
+  junction.feeders = feeders
+  junction.waiting = waiting
 }
 
 // Removes and returns the first task.
@@ -144,7 +207,7 @@ pub fn Schedule.plan_review(edit self, feeder: Size, round: Distance) {
 pub fn Schedule.set_waiting(edit self, lane: Size, length: Distance?) {
   proved require lane < @lane_count()
 
-  @junctions[@lanes[lane].junction].waiting.set(@lanes[lane].rank, length)
+  @junctions[@lanes[lane].junction].waiting.set(@lanes[lane].slot, length)
 }
 
 pub fn Schedule.is_awaited(self, feeder: Size) -> Bool {
@@ -159,23 +222,22 @@ pub fn Schedule.wake_first(edit self, feeder: Size, room: Distance, round: Dista
   proved require feeder < @lane_count()
 
   junction = @junctions[@lanes[feeder].junction]
-  rank = junction.waiting.first_at_most(room) else return false
-  lane = junction.feeders[rank]
+  slot = junction.waiting.first_at_most(room) else return false
+  lane = junction.feeders[slot]
   @set_waiting(lane, none)
   @plan_crossing(lane, round)
   true
 }
 
-// Returns the first lane whose item waits for a joint and needs no more than this room, going round
-// from the lane whose number is `turn`, and the item's length.
-pub fn Schedule.next_in_turn(self, feeder: Size, turn: Size, room: Distance) -> (Size, Distance)? {
+// Returns the first lane whose item waits for a joint and needs no more than this room, and the
+// item's length.
+pub fn Schedule.next_in_turn(self, feeder: Size, room: Distance) -> (Size, Distance)? {
   proved require feeder < @lane_count()
   claim if result is some((lane, length)) { lane < @lane_count() and length <= room }
 
   junction = @junctions[@lanes[feeder].junction]
-  start = junction.feeders.partition_point(lane => lane < turn)
-  rank = try (junction.waiting.first_from(start, room) else junction.waiting.first_at_most(room))
-  (junction.feeders[rank], junction.waiting.get(rank) else never)
+  slot = try junction.waiting.first_at_most(room)
+  (junction.feeders[slot], junction.waiting.get(slot) else never)
 }
 
 // Puts off a joint's review until items of this total length have crossed from a lane's exit.
@@ -212,12 +274,13 @@ pub fn Schedule.reset(edit self, lane: Size) {
 
 pub spec fn Schedule.lane_count(self) -> Int { @lanes.size }
 
-spec fn Junction.is_valid(self, lane_count: Int) -> Bool {
-  @waiting.size == @feeders.size > 0 and every lane in @feeders { lane < lane_count }
+spec fn Junction.is_valid(self, number: Int, lanes: [Entry]) -> Bool {
+  @waiting.size == @feeders.size >= max(@end, 1)
+    and every lane in @feeders { lane < lanes.size and lanes[lane].junction == number }
 }
 
 spec fn Entry.is_valid(self, junctions: [Junction]) -> Bool {
   @junction < junctions.size
-    and @rank < junctions[@junction].feeders.size
+    and @slot < junctions[@junction].feeders.size
     and every stall in @stalls.items() { stall.junction < junctions.size }
 }

@@ -9,5 +9,5 @@ stet build bench/network.stet -o "$folder/network"
 diff - "$folder/output" <<END
 One loop: 13 waiting, checksum 11395878863076823695
 Merging in pairs, down to one belt: 169 waiting, checksum 5898254916797506810
-The same, taking turns: 190 waiting, checksum 16984124309929445156
+The same, taking turns: 189 waiting, checksum 14409052935885053218
 END
