@@ -20,11 +20,16 @@ pub type Ticks = Int where it >= 0
 pub type Network<T: Owned> {
   belts: List<Belt<T>>,
 
+  // The lanes' lengths, so that the claim on the joints doesn't have to read one lane for another.
+  lengths: ProofOnly<List<Int>> = proof_only([]),
+
   // The joints where turns are on.
   turns: Map<Joint, Turns> = Map(),
 }
+  claim @lengths.size == @belts.size
+  claim every n, belt in @belts { belt.lane.length() == @lengths[n] }
   claim every belt in @belts {
-    if belt.joint is some(joint) { belt.exit == :closed and is_on_a_lane(joint, @belts) }
+    if belt.joint is some(joint) { belt.exit == :closed and is_on_a_lane(joint, @lengths) }
   }
   claim every pub method except [set_turns, advance, get] { identical(@turns, old @turns) }
 
@@ -38,6 +43,7 @@ pub fn Network.new() -> Network<T> { Network { belts: [] } }
 
 // Adds a lane, with its items and gates, and with its exit closed. A speed is a distance per tick.
 pub fn Network.add(edit self, take lane: Lane<T>, speed: Distance) -> LaneId {
+  @lengths = proof_only(@lengths + [lane.length()])
   @belts.push(Belt { lane, speed })
   LaneId(@belts.size - 1)
 }
@@ -205,8 +211,8 @@ pub fn Network.remove_gate(edit self, id: LaneId, position: Int) -> ignorable Bo
 
 // The terms that the claims are written in.
 
-spec fn is_on_a_lane<T: Owned>(joint: Joint, belts: [Belt<T>]) -> Bool {
-  joint.lane < belts.size and 0 < joint.position < belts[joint.lane].lane.length()
+spec fn is_on_a_lane(joint: Joint, lengths: [Int]) -> Bool {
+  joint.lane < lengths.size and 0 < joint.position < lengths[joint.lane]
 }
 
 spec fn Network.leads_to(self, number: Int, joint: Joint) -> Bool {

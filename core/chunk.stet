@@ -33,6 +33,11 @@ pub type Chunk<T: Owned> {
 }
   claim @end <= capacity
 
+  // A slot that has a length has a value.
+  claim every s in 0..@end {
+    slot_number(@wide, @narrow, s, 1) == 0 or @values[s] is not none
+  }
+
 // A slot, and how far its item's front is behind the start of the chunk's first gap.
 pub data Found { slot: Size, depth: Distance }
 
@@ -79,7 +84,7 @@ inline fn Chunk.number(self, index: Int) -> Distance {
 }
 
 inline fn Chunk.set_number(edit self, index: Int, number: Distance) {
-  proved require 0 <= index < 2 * capacity
+  proved require 0 <= index < 2 * capacity and @can_set(index, number)
   claim every i in 0..2 * capacity {
     @number_at(i) == if i == index { number } else { (old self).number_at(i) }
   }
@@ -93,6 +98,7 @@ inline fn Chunk.set_number(edit self, index: Int, number: Distance) {
 
 fn Chunk.set_wide_number(edit self, index: Int, number: Distance) {
   require 0 <= index < 2 * capacity
+  proved require @can_set(index, number)
 
   if @wide is none {
     var wide: Box<Wide> = Box.of([0; 2 * capacity])
@@ -104,17 +110,20 @@ fn Chunk.set_wide_number(edit self, index: Int, number: Distance) {
   if edit @wide is some(wide) { wide[index] = number }
 }
 
-// Moves the items from one slot on, so that they begin at another, which has to be vacant.
+// Moves the items from one slot on, so that they begin at another, which has to be vacant. A
+// slot that this opens has a length of 0.
 pub fn Chunk.shift(edit self, from: Size, to: Size) {
-  proved require from <= @end and to + @end - from <= capacity and from != to
+  proved require from <= @end and to + @end - from <= capacity and (to < from or to == from + 1)
   claim @end == old @end + to - from and @has_queued_mark == old @has_queued_mark
   claim @keeps(old self, 0, min(from, to), 0) and @keeps(old self, to, @end, from - to)
 
   count = @end - from
   if edit @wide is some(wide) {
     wide.copy_items(2 * from, 2 * to, 2 * count)
+    if to > from { wide[2 * from + 1] = 0 }
   } else {
     @narrow.copy_items(2 * from, 2 * to, 2 * count)
+    if to > from { @narrow[2 * from + 1] = 0 }
   }
 
   if to < from {
@@ -140,9 +149,9 @@ pub fn Chunk.shift(edit self, from: Size, to: Size) {
 inline fn Chunk.fill(edit self, slot: Size, gap: Distance, length: Length, take value: T) {
   proved require slot < capacity
 
+  @values[slot] = value
   @set_number(2 * slot, gap)
   @set_number(2 * slot + 1, length)
-  @values[slot] = value
 }
 
 pub inline fn Chunk.push(edit self, gap: Distance, length: Length, take value: T) {
@@ -312,6 +321,10 @@ fn Chunk.find_wide(self, depth: Length) -> Found {
 
 spec fn Chunk.number_at(self, index: Int) -> Int { number_in(@wide, @narrow, index) }
 
+spec fn Chunk.can_set(self, index: Int, number: Int) -> Bool {
+  index % 2 == 0 or number == 0 or @value_in(index / 2) is not none
+}
+
 spec fn number_in(wide: Box<Wide>?, narrow: [u8; 2 * capacity], index: Int) -> Int {
   if not 0 <= index < 2 * capacity { return 0 }
   if wide is some(numbers) { numbers[index] } else { narrow[index] }
@@ -328,6 +341,13 @@ spec fn slot_number(wide: Box<Wide>?, narrow: [u8; 2 * capacity], slot: Int, par
 
 pub spec fn Chunk.gap_in(self, slot: Int) -> Int { slot_number(@wide, @narrow, slot, 0) }
 pub spec fn Chunk.length_in(self, slot: Int) -> Int { slot_number(@wide, @narrow, slot, 1) }
+
+// A chunk without its values.
+pub spec type Shape { wide: Box<Wide>?, narrow: [u8; 2 * capacity], pub readonly end: u8 }
+
+pub spec fn Chunk.shape(self) -> Shape { Shape { wide: @wide, narrow: @narrow, end: @end } }
+pub spec fn Shape.gap_in(self, slot: Int) -> Int { slot_number(@wide, @narrow, slot, 0) }
+pub spec fn Shape.length_in(self, slot: Int) -> Int { slot_number(@wide, @narrow, slot, 1) }
 
 pub spec fn Chunk.value_in(self, slot: Int) -> T? {
   if 0 <= slot < capacity { @values[slot] } else { none }

@@ -9,16 +9,25 @@ spec fn mark_in<T: Owned>(chunks: Chunks<T>, index: Int) -> Mark {
   Mark { number: chunks.mark_of(index), is_queued: chunks.chunk(index).has_queued_mark }
 }
 
-spec fn has_marks<T: Owned>(chunks: Chunks<T>, marks: [Mark]) -> Bool {
-  opaque
+// A user who edits a value has to prove these two again. So they aren't opaque, and read no value.
 
+spec fn has_marks<T: Owned>(chunks: Chunks<T>, marks: [Mark]) -> Bool {
   every c in 1..marks.size { marks[c] == mark_in(chunks, c) }
 }
 
 spec fn has_items<T: Owned>(chunks: Chunks<T>, layout: Layout, line: Line) -> Bool {
+  every c in 0..layout.count() { is_shape(chunks.chunk(c).shape(), layout, line, c) }
+}
+
+// Whether a chunk at this index has the gaps and lengths that it should.
+spec fn is_shape(shape: Shape, layout: Layout, line: Line, index: Int) -> Bool {
   opaque
 
-  every c in 0..layout.count() { is_part(chunks.chunk(c), layout, line, c) }
+  shape.end == layout.end_of(index) and every s in 0..shape.end {
+    rank = layout.base(index) + s
+    shape.gap_in(s) == (if rank > 0 { line.gap(rank) } else { 0 })
+      and shape.length_in(s) == (if rank >= 0 { line.length_of(rank) } else { 0 })
+  }
 }
 
 // Whether a chunk holds the items that it should at this index.

@@ -4,7 +4,7 @@
 
 part contents
 
-import ./chunk { Chunk, Distance, Length, capacity }
+import ./chunk { Chunk, Distance, Length, Shape, capacity }
 import ./chunks { Chunks }
 import ./layout { Layout }
 import ./line { Line }
