@@ -400,6 +400,50 @@ test "whatever a station does, the queues stay far fewer than the items that rid
   expect is_consistent(lane.row)
 }
 
+// What makes work on a lane, beside a light that bunches its traffic.
+type Bustle = departures | busy_gates | stations
+type PlatoonSize = Int where 150 <= it <= 400
+
+// Returns a road that a light has filled with this many platoons.
+fn road_of_platoons(count: Int, size: PlatoonSize, bustle: Bustle) -> Lane<Int> {
+  pitch = size + 20
+  var lane = Lane<Int>.new(count * pitch)
+  sites = [2 * pitch, lane.length() / 2, lane.length() - pitch]
+  for id in 0..2 * count {
+    for start in reverse 0..size { lane.insert(start, 1, id) }
+    lane.place_gate(size)
+    _ = lane.advance(1, :open)
+    lane.remove_gate(size)
+    if bustle != :departures {
+      for i in 0..12 { stop_one_item(edit lane, sites[i % 3] - 5, bustle) }
+    }
+
+    _ = lane.advance(pitch - 1 - lane.room_at_entrance(), :open)
+  }
+
+  lane
+}
+
+// Stops an item that's put between two platoons, and takes it out again.
+fn stop_one_item(edit lane: Lane<Int>, gate: Int, bustle: Bustle) {
+  position = gate + lane.room_at_entrance()
+  lane.insert(position - 1, 1, -1)
+  lane.place_gate(position)
+  _ = lane.advance(1, :open)
+  if bustle == :busy_gates { lane.remove_gate(position) }
+  _ = lane.remove(position - 1)
+  lane.remove_gate(position)
+}
+
+// Any queue in the list may be shifted or renumbered by work elsewhere on the lane.
+test "however many platoons ride along, few are listed as queues" (
+  size: PlatoonSize,
+  bustle: Bustle,
+) {
+  set_time_limit(120s)
+  expect queue_count(road_of_platoons(200, size, bustle).row) <= 120
+}
+
 // If each new queue shifted all those behind it, this would run far past its time limit.
 test "queues form at many gates in one advance, among many that already stand" {
   count = 700_000
