@@ -11,9 +11,9 @@ None.
 5. No item's front passes a gate or a closed exit.
 6. Every item moves the whole distance, unless something blocks it.
 7. Advancing doesn't keep visiting the items that just ride along or stand in a queue, even while a gate lets that queue go one item at a time. Three limits are accepted:
-   - A queue of up to 184 items may be read again after it's parted or released.
+   - Up to 184 of a queue's items may be read again after it's parted or released.
    - A lane that's nearly as long as an Int allows, and is advanced that far each time, takes time for each chunk of items.
-   - For each 92 items that leave, every gate and queue is visited.
+   - For each 92 items that leave, every gate and queue is visited. A queue that rides along is soon left out, and then takes time for each chunk of items when it next stops.
 8. An item leaves, whole, as soon as its front would pass an open exit. One that only touches the exit is still on the lane.
 9. A gate that's placed across an item lets that item go, and stops the next.
 10. No item fits across a gate.

@@ -1,5 +1,5 @@
 import random { Rng }
-import ./core/row { is_consistent, queue_count, queued_item_count }
+import ./core/row { is_consistent, queue_count, queued_item_count, seal_chunk }
 
 // Builds a lane from a picture, whose entrance is on the left. A run of one letter is an item.
 fn lane_of(picture: Str) -> Lane<Char> {
@@ -442,6 +442,30 @@ test "however many platoons ride along, few are listed as queues" (
 ) {
   set_time_limit(120s)
   expect queue_count(road_of_platoons(200, size, bustle).row) <= 120
+}
+
+test "no more than 184 of a platoon's items are read again when it stops" {
+  lane = road_of_platoons(200, 400, :busy_gates)
+  store = lane.row.store
+  var place = store.first, read_count = 0
+  while place < store.entrance() {
+    last = store.skip_sealed(place, store.entrance())
+    if last == place { read_count += 1 }
+    place = store.next(last)
+  }
+
+  expect read_count - queued_item_count(lane.row) <= 184 * (200 - queue_count(lane.row))
+}
+
+test "a platoon that stops runs into a queue that begins in one of its sealed chunks" {
+  var lane = packed_lane(1000)
+  for gate in [5000, 4500] { lane.place_gate(gate) }
+  _ = lane.advance(1, :open)
+  seal_chunk(edit lane.row, 1)
+  for gate in [5000, 4500] { lane.remove_gate(gate) }
+  lane.place_gate(5000)
+  _ = lane.advance(1, :open)
+  expect is_consistent(lane.row) and lane.items() == packed_lane(1000).items()
 }
 
 // If each new queue shifted all those behind it, this would run far past its time limit.

@@ -245,7 +245,7 @@ inline fn Row.close_up(
     moved += @store.shrink_gap(@queues.at(number).end, distance - moved)
     proof head_moves_its_section(before, self, rank, earlier, moved, distance)
     if moved == distance { break }
-    number = @hold_back_next(number, distance - moved, proof_only(distance))
+    number = @hold_back_next(number, end, distance - moved, proof_only(distance))
   }
 
   guess = number + 1
@@ -276,33 +276,39 @@ inline fn Row.hold_back_head(
   number
 }
 
-// Does the same for the item behind a queue, which has run into it.
+// Does the same for the item behind a queue, which has run into it, and for the rest of its chunk
+// if that's sealed.
 inline fn Row.hold_back_next(
   edit self,
   number: Size,
+  section_end: Place,
   shortfall: Distance,
   distance: ProofOnly<Distance>,
 ) -> Size {
   spec place = (old @queues).end_of(number)
   proved require number < @queues.list.size and @store.layout.has_item(place)
   proved require @store.line.gap(@rank_behind(number)) == 0 and @rank_behind(number) > 0
-  proved require every gate in @gates.list { gate.head != place }
+  proved require place < section_end
+  proved require every gate in @gates.list { not place <= gate.head < section_end }
   proved require @is_advancing(@rank_behind(number), distance - shortfall, distance)
   claim @has_held_back(old self, result, place, shortfall, distance)
     and @queues.list[result].start <= place
 
   queue = @queues.at(number)
-  if @queues.starts_at(number + 1, queue.end) {
+  next_start = if number + 1 < @queues.size() { @queues.at(number + 1).start } else { section_end }
+  if next_start == queue.end {
     @hold_back_queue(number + 1, shortfall, proof_only(@rank_behind(number)), distance)
     return @merge_when_due(number)
   }
 
-  end = @hold_back_item(queue.end, shortfall, queue.lag, distance)
+  last = @store.skip_sealed(queue.end, min(next_start, section_end))
+  prove @is_advancing(@store.layout.rank(last), distance - shortfall, distance)
+  end = @hold_back_item(last, shortfall, queue.lag, distance)
   @queues.replace(number, Queue { ..queue, end })
   prove @queues.list[number].describes(@store.layout, @store.line)
     and @gates.spares(queue.start, end)
   prove @has_sound_queues()
-  proof item_is_held_back(old self, self, place, end, shortfall, queue.lag, distance)
+  proof item_is_held_back(old self, self, last, end, shortfall, queue.lag, distance)
   number
 }
 
@@ -324,7 +330,7 @@ inline fn Row.hold_back_queue(
   }
 
   queue = @queues.at(number)
-  @queues.replace(number, Queue { ..queue, lag: queue.lag + shortfall })
+  @queues.replace(number, Queue { ..queue, lag: queue.lag + shortfall, age: 0 })
 }
 
 // Corrects any mark behind an item that fell short, and is joining a queue that has this lag.

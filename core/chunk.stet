@@ -27,11 +27,15 @@ pub type Chunk<T: Owned> {
   // Whether the chunk's mark is relative to a queue. Only the row uses this.
   pub has_queued_mark: Bool = false,
 
+  // Whether it's known that no slot has a gap.
+  pub readonly is_sealed: Bool = false,
+
   // Two numbers for each slot, which are its gap and its length.
   narrow: [u8; 2 * capacity] = [0; 2 * capacity],
   values: [T?; capacity],
 }
   claim @end <= capacity
+  claim if @is_sealed { has_no_gaps(@wide, @narrow, @end) }
 
   // A slot that has a length has a value.
   claim every s in 0..@end {
@@ -68,6 +72,12 @@ pub inline fn Chunk.set_gap(edit self, slot: Size, gap: Distance) {
   @set_number(2 * slot, gap)
 }
 
+pub fn Chunk.seal(edit self) {
+  proved require every s in 0..@end { @gap_in(s) == 0 }
+
+  @is_sealed = true
+}
+
 pub inline fn Chunk.value(self, slot: Size) -> edit T? {
   if slot < capacity { @values[slot] } else { none }
 }
@@ -89,6 +99,7 @@ inline fn Chunk.set_number(edit self, index: Int, number: Distance) {
     @number_at(i) == if i == index { number } else { (old self).number_at(i) }
   }
 
+  @is_sealed = false
   if @wide is none and u8.of(number) is some(byte) {
     @narrow[index] = byte
   } else {
@@ -98,7 +109,7 @@ inline fn Chunk.set_number(edit self, index: Int, number: Distance) {
 
 fn Chunk.set_wide_number(edit self, index: Int, number: Distance) {
   require 0 <= index < 2 * capacity
-  proved require @can_set(index, number)
+  proved require @can_set(index, number) and not @is_sealed
 
   if @wide is none {
     var wide: Box<Wide> = Box.of([0; 2 * capacity])
@@ -117,6 +128,7 @@ pub fn Chunk.shift(edit self, from: Size, to: Size) {
   claim @end == old @end + to - from and @has_queued_mark == old @has_queued_mark
   claim @keeps(old self, 0, min(from, to), 0) and @keeps(old self, to, @end, from - to)
 
+  @is_sealed = false
   count = @end - from
   if edit @wide is some(wide) {
     wide.copy_items(2 * from, 2 * to, 2 * count)
@@ -337,6 +349,12 @@ spec fn slot_number(wide: Box<Wide>?, narrow: [u8; 2 * capacity], slot: Int, par
   claim result >= 0
 
   number_in(wide, narrow, 2 * slot + part)
+}
+
+spec fn has_no_gaps(wide: Box<Wide>?, narrow: [u8; 2 * capacity], end: Int) -> Bool {
+  opaque
+
+  every s in 0..end { slot_number(wide, narrow, s, 0) == 0 }
 }
 
 pub spec fn Chunk.gap_in(self, slot: Int) -> Int { slot_number(@wide, @narrow, slot, 0) }

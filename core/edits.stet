@@ -176,6 +176,7 @@ fn Row.take_behind(edit self, gap: Gap) -> T {
   place = @prepare_to_edit(gap.place)
   value = @take_out(Gap { ..gap, place })
   @join_if_small(index_of(place))
+  if @queues.take_sweep() { @sweep_queues() }
   value
 }
 
@@ -263,5 +264,6 @@ pub fn Row.remove_gate(edit self, position: Int) -> Bool {
   if @queues.starts_at(number, head) { @forget_if_short(number) }
   @gates.remove(gate_number)
   if @queues.size() > @gates.list.size + 1 + @store.chunk_count() { @forget_short_queues() }
+  if @queues.take_sweep() { @sweep_queues() }
   true
 }

@@ -112,6 +112,49 @@ fn Row.forget_short_queues(edit self) {
   }
 }
 
+// A queue that rides along is shifted and renumbered by work elsewhere on the lane. So it's taken
+// off the list once that has cost as much as finding it again would.
+fn Row.sweep_queues(edit self) {
+  proved require @is_valid()
+  claim @is_valid() and @store.has_same_values(old @store)
+  claim @queues.list.size <= old @queues.list.size
+
+  for number in reverse 0..@queues.size() {
+    invariant @is_valid() and @store.has_same_values(old @store)
+    invariant number <= @queues.list.size <= old @queues.list.size
+
+    @sweep_queue(number)
+  }
+}
+
+fn Row.sweep_queue(edit self, number: Size) {
+  proved require @is_valid() and number < @queues.list.size
+  claim @is_valid() and @store.has_same_values(old @store)
+  claim old @queues.list.size - 1 <= @queues.list.size <= old @queues.list.size
+
+  queue = @queues.at(number)
+  if queue.age <= queue.mark_count() {
+    @queues.replace(number, Queue { ..queue, age: queue.age + 1 })
+    return
+  }
+
+  @seal_chunks(queue)
+  @rebase_marks(queue, none)
+  @queues.remove(number)
+}
+
+// Seals the chunks that are wholly within a queue, so that their items needn't be read again.
+fn Row.seal_chunks(edit self, queue: Queue) {
+  proved require @is_valid() and queue.describes(@store.layout, @store.line)
+  claim @is_valid() and @store.has_same_values(old @store)
+
+  for index in index_of(queue.start) + 1..index_of(queue.end) {
+    invariant @store.has_same_values(old @store)
+
+    @store.seal(index)
+  }
+}
+
 // Leaves an item out of any queue, given the place behind it. The mark there may then be wrong. A
 // queue that loses its head is still a queue.
 inline fn Row.unqueue(edit self, place: Place, behind: Place) {

@@ -1,11 +1,18 @@
 // The runs of items that are known to touch each other, so that advancing never looks again at gaps
-// that have closed. A queue forms at a gate or at the exit, but it doesn't belong to one. It's
-// still known when it rides on, and when another gate stops it.
+// that have closed. A queue forms at a gate or at the exit, but it doesn't belong to one. It
+// stays listed for a while when it rides on, in case another gate stops it.
 
 import ./chunk { Distance }
 import ./layout { Layout }
 import ./line { Line }
 import ./places { Move, Place, index_of, is_place, other_chunks_stay, place_of, stride }
+
+// A sweep is due when each queue has been shifted or renumbered about this many times. That costs
+// about as much as forgetting one of its chunks and finding it again.
+const upkeep_per_sweep = 32
+
+// This many queues cost too little to need sweeping.
+const few_queues = 8
 
 pub data Queue {
   start: Place,
@@ -18,6 +25,9 @@ pub data Queue {
 
   // How many advances have found it touching the queue ahead, and haven't merged the two.
   waits: Size = 0,
+
+  // How many sweeps it has been kept through since it was last stopped.
+  age: Size = 0,
 }
 
 // Counts the marks that are relative to the queue, which are those of the chunks that begin right
@@ -32,6 +42,9 @@ pub type Queues {
   slots: List<Queue>,
   cursor: Size,
   unused: Size,
+
+  // How many queues have been shifted or renumbered since the last sweep, if that isn't due yet.
+  upkeep: Size = 0,
 
   // What the slots stand for.
   pub readonly list: ProofOnly<List<Queue>>,
@@ -70,6 +83,7 @@ fn Queues.move_cursor(edit self, number: Size) {
   proved require number <= @list.size
   claim @cursor == number and @slots.size == old @slots.size
 
+  @charge((number - @cursor).abs())
   if number < @cursor {
     @slots.copy_items(number, number + @unused, @cursor - number)
   } else {
@@ -77,6 +91,17 @@ fn Queues.move_cursor(edit self, number: Size) {
   }
 
   @cursor = number
+}
+
+inline fn Queues.charge(edit self, count: Size) {
+  @upkeep = min(@upkeep + count, upkeep_per_sweep * @slots.size)
+}
+
+// Says whether it's time to sweep out the queues that ride along, and if so counts afresh.
+pub inline fn Queues.take_sweep(edit self) -> Bool {
+  if @size() <= few_queues or @upkeep < upkeep_per_sweep * @size() { return false }
+  @upkeep = 0
+  true
 }
 
 // Counts the queues that are wholly ahead of a place.
@@ -207,6 +232,7 @@ pub inline fn Queues.follow(edit self, move: Move) {
 
   index = move.first_index()
   first = @count_ahead_of(index * stride - 1)
+  if not move.is_within_a_chunk() { @charge(@size() - first) }
   prove every queue in @list { queue.is_unmoved_by(move) } by {
     other_chunks_stay(move, queue.start)
     other_chunks_stay(move, queue.end)

@@ -5,6 +5,7 @@ import ./store { is_sound_store }
 
 pub fn is_consistent<T: Owned>(row: Row<T>) -> Bool { row.adds_up() }
 pub fn queue_count<T: Owned>(row: Row<T>) -> Size { row.queues.size() }
+pub fn seal_chunk<T: Owned>(edit row: Row<T>, index: Size) { row.store.seal(index) }
 
 // Counts the items that are known to be in a queue. An advance only reads the others.
 pub fn queued_item_count<T: Owned>(row: Row<T>) -> Int {

@@ -142,6 +142,33 @@ pub inline fn Store.set_mark(edit self, index: Size, number: Int, is_queued: Boo
   @marks = proof_only(@marks.with_item_at(index, Mark { number, is_queued }))
 }
 
+// Notes that each of a chunk's items touches the one ahead. Any change to the chunk undoes that.
+pub fn Store.seal(edit self, index: Size) {
+  proved require 0 < index < @layout.count()
+  proved require every i in @layout.base(index)..@layout.base(index + 1) { @line.gap(i) == 0 }
+  claim @has_same_values(old self)
+
+  proof chunk_has_items(self, index)
+  edit chunk = @chunks.get(index) else never
+  chunk.seal()
+}
+
+// Returns the place of the last item in a place's chunk if that's sealed, and is wholly ahead of
+// `end`. Otherwise it returns the place itself.
+pub inline fn Store.skip_sealed(self, place: Place, end: Place) -> Place {
+  proved require @layout.has_item(place) and place < end
+  claim @layout.has_item(result) and place <= result < end and chunk_of(result) == chunk_of(place)
+  claim every i in @layout.rank(place) + 1..=@layout.rank(result) { @line.gap(i) == 0 }
+
+  index = index_of(place)
+  proof chunk_has_items(self, index)
+  if @chunk(index).is_sealed and index < index_of(end) {
+    place_of(index, @end_of(index) - 1)
+  } else {
+    place
+  }
+}
+
 // Returns a chunk's index, where the next chunk's mark isn't above a number.
 pub inline fn Store.last_mark_above(self, number: Int) -> Size {
   claim result < @marks.size and (result + 1 == @marks.size or @marks[result + 1].number <= number)

@@ -125,3 +125,35 @@ test "they agree on a sorter line like the benchmark's" {
 
   pair.expect_same()
 }
+
+// There are enough platoons, and enough work around them, that they're taken off the list of
+// queues.
+test "they agree when platoons that rode along are edited, parted and stopped" (seed: u32) {
+  set_time_limit(120s)
+  var rng = random.new(seed), pair = Pair(6000)
+  for _ in 0..12 {
+    for i in 0..rng.between(190, 400) {
+      pair.feed(if i == 0 { 50 } else { 0 }, 1)
+    }
+
+    pair.toggle_gate(pair.slow.room_at_entrance() - 50)
+  }
+
+  pair.advance(1, :closed)
+  for gate in pair.slow.gates() { pair.toggle_gate(gate) }
+  for i in 0..300 {
+    position = if i % 2 == 0 { 1 } else { 6000 }
+    pair.insert(position - 1, 1)
+    pair.toggle_gate(position)
+    pair.advance(1, :closed)
+    pair.toggle_gate(position)
+    pair.remove(position - 1)
+  }
+
+  sites = List.filled_by(6, _ => rng.below(6000))
+  for spell in [Spell.mixed, Spell.blocked, Spell.mixed] {
+    for site in sites { pair.toggle_gate(site) }
+    for _ in 0..rng.below(60) { pair.step(spell, :small, sites, edit rng) }
+    pair.expect_same()
+  }
+}
