@@ -32,6 +32,10 @@ In a network:
 20. Each joint has its own order, and while turns stay on there, only a crossing at that joint changes it.
 21. A network in which no joint takes turns doesn't pay for them in time.
 
+For a program that imports the package:
+
+22. A user who edits values in place needs to write no proof to be released. README.md gives the limits.
+
 ## Other rules
 - A gate can be anywhere from 0 to the lane's length. One at the length holds items even when the exit is open. One at 0 stops nothing, and doesn't close the entrance to insertions.
 - Placing a gate where there's one already changes nothing, so one removal opens it.

@@ -1,0 +1,2 @@
+1
+a ferry left with 1 aboard
