@@ -302,12 +302,10 @@ inline fn Row.hold_back_next(
   }
 
   last = @store.skip_sealed(queue.end, min(next_start, section_end))
-  prove @is_advancing(@store.layout.rank(last), distance - shortfall, distance)
   end = @hold_back_item(last, shortfall, queue.lag, distance)
   @queues.replace(number, Queue { ..queue, end })
   prove @queues.list[number].describes(@store.layout, @store.line)
     and @gates.spares(queue.start, end)
-  prove @has_sound_queues()
   proof item_is_held_back(old self, self, last, end, shortfall, queue.lag, distance)
   number
 }

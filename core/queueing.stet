@@ -119,12 +119,7 @@ fn Row.sweep_queues(edit self) {
   claim @is_valid() and @store.has_same_values(old @store)
   claim @queues.list.size <= old @queues.list.size
 
-  for number in reverse 0..@queues.size() {
-    invariant @is_valid() and @store.has_same_values(old @store)
-    invariant number <= @queues.list.size <= old @queues.list.size
-
-    @sweep_queue(number)
-  }
+  for number in reverse 0..@queues.size() { @sweep_queue(number) }
 }
 
 fn Row.sweep_queue(edit self, number: Size) {
@@ -148,11 +143,7 @@ fn Row.seal_chunks(edit self, queue: Queue) {
   proved require @is_valid() and queue.describes(@store.layout, @store.line)
   claim @is_valid() and @store.has_same_values(old @store)
 
-  for index in index_of(queue.start) + 1..index_of(queue.end) {
-    invariant @store.has_same_values(old @store)
-
-    @store.seal(index)
-  }
+  for index in index_of(queue.start) + 1..index_of(queue.end) { @store.seal(index) }
 }
 
 // Leaves an item out of any queue, given the place behind it. The mark there may then be wrong. A

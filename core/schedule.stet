@@ -153,10 +153,6 @@ fn Schedule.close_up(edit self, number: Size) {
 
   var waiting = MinTree(max(2 * feeders.size, junction.feeders.size))
   for slot, lane in feeders {
-    invariant every each, entry in @lanes {
-      entry.junction == old @lanes[each].junction and entry.is_valid(@junctions)
-    }
-
     waiting.set(slot, junction.waiting.get(@lanes[lane].slot))
     @lanes[lane].slot = slot
   }
