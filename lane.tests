@@ -49,6 +49,16 @@ test "an item that would stick out of the lane is refused" {
   expect lane.insert(start, length, 'x') fails :off_lane
 }
 
+test "an insertion with several faults is refused for the first of them" {
+  var lane = lane_of("....aaa...")
+  for position in [3, 8] { lane.place_gate(position) }
+  expect lane.insert(6, 5, 'x') fails :off_lane
+  expect lane.insert(2, 3, 'x') fails :occupied
+  expect lane.insert(2, 2, 'x') fails :across_gate
+  lane.insert(3, 1, 'x')
+  expect picture_of(lane) == "...xaaa..."
+}
+
 test "a refusal says why" {
   expect "{Refusal.off_lane}" == "that reaches beyond an end of the lane"
   expect "{Refusal.occupied}" == "another item is in the way"
@@ -218,6 +228,13 @@ test "a position on the lane can have one gate, even at an end" {
   expect lane.remove_gate(4)
   expect not lane.remove_gate(4)
   expect lane.advance(1, :open).size == 1
+}
+
+test "a gate at the entrance refuses no insertion, and stops nothing" {
+  var lane = lane_of("..........")
+  lane.place_gate(0)
+  lane.insert(0, 3, 'a')
+  expect lane.advance(4, each(Exit.all)).is_empty() and picture_of(lane) == "....aaa..."
 }
 
 test "the largest lengths and distances don't overflow" {

@@ -148,6 +148,20 @@ test "feeders that always have an item waiting go strictly in turn, whatever the
   expect sources.first_items(count) == List.filled_by(count, i => LaneId(1 + i % speeds.size))
 }
 
+// b reaches its exit in the first round, so it can only cross in this tick if there's a second.
+test "a gated feeder's rounds count for the others" {
+  var plant = merge_of([[3], [4]])
+  plant.set_speed(a, 0)
+  plant.set_speed(c, 2)
+  plant.place_gate(c, 6)
+  var one_round = copy plant
+  if each(false, true) { one_round.set_speed(c, 1) } else { one_round.set_turns(a, 2, false) }
+
+  expect plant.advance(1).is_empty() and one_round.advance(1).is_empty()
+  expect [a, b, c].map(id => shown(plant, id)) == ["b1 0..2", "", "c1 4..6"]
+  expect [a, b, c].map(id => shown(one_round, id)) == ["", "b1 4..6", "c1 4..6"]
+}
+
 test "an empty feeder is passed over" {
   var plant = merge_of([full, [], [4]])
   expect delivered(edit plant, 15) == "b1 d1 b2 b3"
@@ -156,6 +170,13 @@ test "an empty feeder is passed over" {
 test "a late arrival goes ahead of those that have crossed" {
   var plant = merge_of([full, [0], full])
   expect delivered(edit plant, 21) == "b1 d1 c1 b2 d2 b3 d3"
+}
+
+test "a feeder that's added later goes ahead of those that have crossed" {
+  var plant = merge_of([full, full])
+  expect plant.advance(6).is_empty()
+  add_feeder(edit plant, full)
+  expect delivered(edit plant, 19, first: 3) == "b1 c1 b2 d1 c2 b3 d2 c3 d3"
 }
 
 test "a feeder that's passed over at a short gap gets the next long one" {
@@ -256,6 +277,15 @@ test "the turn stays when turns are switched on again, or the lanes are joined a
   for id in [d, b] { plant.join(id, a, 2) }
   _ = plant.advance(4)
   expect shown(plant, a) == "b1 8..10, c1 6..8, d1 4..6, b2 2..4"
+}
+
+test "a copy of a network has its own order" {
+  var plant = merge_of([full, full])
+  _ = plant.advance(2)
+  var afresh = copy plant
+  for is_on in [false, true] { afresh.set_turns(a, 2, is_on) }
+  expect delivered(edit afresh, 17, first: 7) == "b1 b2 c1 b3 c2 c3"
+  expect delivered(edit plant, 17, first: 7) == "b1 c1 b2 c2 b3 c3"
 }
 
 test "a feeder whose item can't cross doesn't hold up the others" {

@@ -1,0 +1,10 @@
+a
+b
+c
+d
+e
+f
+g
+h
+i
+j
