@@ -8,8 +8,8 @@ must not panic
 part tallies, tick
 
 import ./core/landings { Landings }
-import ./core/schedule { Joint, Schedule }
-import ./core/turns { Crossing, Turns }
+import ./core/schedule { Joint, Outlet, Schedule }
+import ./core/turns { Turns }
 import ./lane { Departed, Distance, Exit, Lane, Length, Refusal, Removed }
 
 // Lanes are numbered from 0, in the order that they were added.

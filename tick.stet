@@ -9,8 +9,8 @@ part of network
 type Tick<T: Owned> {
   schedule: Schedule,
 
-  // This has no lanes if no joint takes turns.
-  landings: Landings,
+  // A network in which no joint takes turns has none, since they take time to set up.
+  landings: Landings?,
 
   // How many rounds each lane has run.
   progress: List<Distance>,
@@ -22,27 +22,12 @@ type Leaving<T: Owned> { round: Int, lane: Size, item: Departed<T> }
 fn Tick.new(network: Network<T>) -> Tick<T> {
   claim result.is_for(network) and result.leaving.is_empty()
 
-  joints = network.belts.map(belt => belt.joint)
-  has_turns = not network.turns.is_empty()
-  var schedule = Schedule(joints, has_turns)
-  if has_turns {
-    for number, belt in network.belts { schedule.note_speed(number, belt.speed) }
-    schedule.sort_feeders(List.filled_by(joints.size, number => network.last_crossing(number)))
-  }
-
+  outlets = network.belts.map(belt => Outlet { joint: belt.joint, speed: belt.speed })
   Tick {
-    schedule,
-    landings: if has_turns { Landings(joints) } else { Landings([]) },
+    schedule: Schedule(outlets, network.turns),
+    landings: if network.turns.is_empty() { none } else { Landings(outlets) },
     progress: List<Distance>.filled(network.belts.size, 0),
   }
-}
-
-// Returns a lane's last crossing at the joint that it feeds, or 0 if none counts there.
-fn Network.last_crossing(self, number: Size) -> Crossing {
-  proved require number < @belts.size
-
-  joint = @belts[number].joint else return 0
-  @turns.get(joint)?.last_crossing(number) else 0
 }
 
 // Runs every round. All that's left in `tick` afterward is the items that are leaving.
@@ -173,10 +158,10 @@ fn Network.try_crossing(
     return
   }
 
-  if not @turns.is_empty() {
+  if edit tick.landings is some(landings) {
     if @takes_turns(joint) { tick.schedule.send_back(number) }
-    tick.landings.book(number, none)
-    while tick.landings.take_spoiled(number, joint) is some(feeder) {
+    landings.book(number, none)
+    while landings.take_spoiled(number, joint) is some(feeder) {
       tick.schedule.plan_review(feeder, round)
     }
   }
@@ -260,7 +245,8 @@ fn Network.wake_in_turn(
 
   (number, length) = tick.schedule.next_in_turn(feeder, room) else return false
   tick.schedule.plan_crossing(number, round)
-  tick.landings.book(number, joint.position - length)
+  edit landings = tick.landings else never
+  landings.book(number, joint.position - length)
   true
 }
 
@@ -272,6 +258,8 @@ inline fn Network.takes_turns(self, joint: Joint) -> Bool {
 spec fn Tick.is_for(self, network: Network<T>) -> Bool {
   @schedule.lane_count() == network.belts.size
     and @progress.size == network.belts.size
-    and (network.turns.size == 0
-      or @schedule.arrival_count == @landings.lane_count() == network.belts.size)
+    and match @landings {
+      some(landings) => landings.lane_count() == network.belts.size and @schedule.has_arrivals()
+      none => network.turns.size == 0
+    }
 }

@@ -4,7 +4,7 @@
 
 import ./chunk { Distance }
 import ./min_tree { MinTree }
-import ./schedule { Joint }
+import ./schedule { Joint, Outlet }
 
 pub type Landings {
   // The lanes in the order of their joints, by lane and then position, and each one's place there.
@@ -21,15 +21,15 @@ pub type Landings {
 
 data Feeder { lane: Size, joint: Joint? }
 
-// Takes each lane's joint.
-pub fn Landings.new(joints: [Joint?]) -> Landings {
-  claim result.lane_count() == joints.size
+// Takes each lane's outlet.
+pub fn Landings.new(outlets: [Outlet]) -> Landings {
+  claim result.lane_count() == outlets.size
 
-  var feeders = List.filled_by(joints.size, lane => Feeder { lane, joint: joints[lane] })
+  var feeders = List.filled_by(outlets.size, lane => Feeder { lane, joint: outlets[lane].joint })
   feeders.sort_by(feeder => feeder.joint.map(joint => (joint.lane, joint.position)) else (0, 0))
-  var slots = List<Size>.filled(joints.size, 0)
+  var slots = List<Size>.filled(outlets.size, 0)
   for slot, feeder in feeders { slots[feeder.lane] = slot }
-  Landings { feeders, slots, rears: MinTree(joints.size) }
+  Landings { feeders, slots, rears: MinTree(outlets.size) }
 }
 
 // Records where the rear of a lane's item would land, or that none is about to.
