@@ -5,10 +5,10 @@ pub module
 
 must not panic
 
-part tallies, tick
+part by_priority, in_turn, tallies, tick
 
 import ./core/landings { Landings }
-import ./core/schedule { Joint, Outlet, Schedule }
+import ./core/schedule { Joint, Outlet, Schedule, Task, Waiter }
 import ./core/turns { Turns }
 import ./lane { Departed, Distance, Exit, Lane, Length, Refusal, Removed }
 

@@ -3,6 +3,9 @@
 // Lanes only affect one another when an item crosses, and two advances of a lane equal one. So a
 // lane is left behind until a task needs it, and then catches up in one advance. A review may be
 // planned too early, and find nothing to do, but never too late.
+//
+// This file has the steps that all joints share. by_priority.stet puts them together for a joint
+// where turns are off, and in_turn.stet for one where they're on.
 
 part of network
 
@@ -35,20 +38,19 @@ fn Network.run(edit self, edit tick: Tick<T>) {
   proved require tick.is_for(self)
   claim @keeps_items(tick, old self, old tick)
 
-  for number in 0..@belts.size { @plan_arrival(edit tick, number) }
+  for number in 0..@belts.size { @plan_first_item(edit tick, number) }
 
   while tick.schedule.next() is some(task) {
     invariant @keeps_items(tick, old self, old tick)
 
     joint = @belts[task.lane].joint else continue
     if task.action == :arrive {
-      @arrive(edit tick, task.lane, task.round)
-      continue
+      @wait_for_turn(edit tick, task.lane, task.round)
+    } else if @takes_turns(joint) {
+      @serve_in_turn(edit tick, task, joint)
+    } else {
+      @serve_by_priority(edit tick, task, joint)
     }
-
-    @catch_up(edit tick, joint.lane, task.round)
-    if task.action == :cross { @try_crossing(edit tick, task.lane, joint, task.round) }
-    @review(edit tick, task.lane, joint, task.round)
   }
 
   for number in 0..@belts.size {
@@ -110,9 +112,8 @@ fn Network.catch_up(edit self, edit tick: Tick<T>, number: Size, round: Distance
   tick.progress[number] = end
 }
 
-// Plans for when a lane's first item reaches its joined exit, if it may still cross then. Unless
-// it has to wait for its turn, it tries to cross at once.
-fn Network.plan_arrival(self, edit tick: Tick<T>, number: Size) {
+// Plans for when a lane's first item reaches its joined exit, if it will in this tick.
+fn Network.plan_first_item(self, edit tick: Tick<T>, number: Size) {
   proved require tick.is_for(self) and number < @belts.size
   claim tick.is_for(self)
 
@@ -121,70 +122,44 @@ fn Network.plan_arrival(self, edit tick: Tick<T>, number: Size) {
   distance = belt.lane.distance_to_exit() else return
   if distance > belt.speed - tick.progress[number] { return }
   round = tick.progress[number] + distance
-  if not @takes_turns(joint) {
-    if round < belt.speed { tick.schedule.plan_crossing(number, round) }
-  } else if belt.speed > 0 and round < tick.schedule.top_speed(number) {
-    tick.schedule.plan_arrival(number, round)
+  if @takes_turns(joint) {
+    @plan_in_turn(edit tick, number, round)
+  } else {
+    @plan_by_priority(edit tick, number, round)
   }
 }
 
-// Has the item that's just reached a lane's exit wait for its turn, which may come in this round.
-fn Network.arrive(edit self, edit tick: Tick<T>, number: Size, round: Distance) {
-  proved require tick.is_for(self) and number < @belts.size
-  claim @keeps_items(tick, old self, old tick)
-
-  @catch_up(edit tick, number, round)
-  tick.schedule.set_waiting(number, @belts[number].lane.length_at_exit())
-  tick.schedule.plan_review(number, round)
-}
-
-// Takes the item at a lane's exit across, or else has it wait.
+// Takes the item at a lane's exit across, or else has it wait. Says whether it crossed.
 fn Network.try_crossing(
   edit self,
   edit tick: Tick<T>,
   number: Size,
   joint: Joint,
   round: Distance,
-) {
+) -> ignorable Bool {
   proved require tick.is_for(self) and @leads_to(number, joint)
-  claim @keeps_items(tick, old self, old tick)
+  claim @keeps_items(tick, old self, old tick) and identical(@turns, old @turns)
 
-  // Where turns are on, the item was only woken if it may cross in this round.
-  if round >= @belts[number].speed and not @takes_turns(joint) { return }
   @catch_up(edit tick, number, round)
-  length = @belts[number].lane.length_at_exit() else return
+  length = @belts[number].lane.length_at_exit() else return false
   if not @cross(number, joint) {
     tick.schedule.set_waiting(number, length)
-    return
+    return false
   }
 
-  if edit tick.landings is some(landings) {
-    if @takes_turns(joint) { tick.schedule.send_back(number) }
-    landings.book(number, none)
-    while landings.take_spoiled(number, joint) is some(feeder) {
-      tick.schedule.plan_review(feeder, round)
-    }
-  }
-
+  tick.note_landing(number, joint, round)
   tick.schedule.relieve(number, length, round)
-  @plan_arrival(edit tick, number)
+  @plan_first_item(edit tick, number)
 
   // The item may have landed ahead of all the others.
-  if @belts[joint.lane].lane.length_at_exit() is none { @plan_arrival(edit tick, joint.lane) }
+  if @belts[joint.lane].lane.length_at_exit() is none { @plan_first_item(edit tick, joint.lane) }
+  true
 }
 
 // Moves the item that touches a lane's exit to its joint if it fits, and says whether it did.
 fn Network.cross(edit self, number: Size, joint: Joint) -> Bool {
   proved require @leads_to(number, joint)
-  claim @has_same_layout(old self) and @keeps_turns(old self)
-  claim every other: Joint {
-    if result and other == joint and (old @turns).get(other) is some(was) {
-      @turns.get(other) is some(turns) and turns.has_sent_back(was, number)
-    } else {
-      identical(@turns.get(other), (old @turns).get(other))
-    }
-  }
-
+  claim @has_same_layout(old self) and identical(@turns, old @turns)
   claim every value: T, length: Int { @tally(value, length) == (old self).tally(value, length) }
 
   length = @belts[number].lane.length_at_exit() else return false
@@ -198,25 +173,38 @@ fn Network.cross(edit self, number: Size, joint: Joint) -> Bool {
   proof gaining_adds_one(between, old self, number, item.start, item.end, carried)
   @belts[joint.lane].lane.insert(start, length, item.value) catch _ { never }
   proof gaining_adds_one(between, self, joint.lane, start, joint.position, carried)
-  if not @turns.is_empty() and edit @turns.get(joint) is some(turns) { turns.note_crossing(number) }
   true
 }
 
-// Wakes the waiting item that's next at a joint, or else plans when to look again. One is
+// An item that lands at either kind of joint may take the room of one whose turn it is at another.
+// This has each such joint choose again.
+inline fn Tick.note_landing(edit self, number: Size, joint: Joint, round: Distance) {
+  proved require @is_sound() and number < @schedule.lane_count() and joint.position > 0
+
+  edit landings = @landings else return
+  landings.book(number, none)
+  while landings.take_spoiled(number, joint) is some(feeder) {
+    @schedule.plan_review(feeder, round)
+  }
+}
+
+// Returns the waiting item that's next at a joint, or else plans when to look again. One is
 // enough, since the joint is reviewed again after that item has tried to cross.
-fn Network.review(self, edit tick: Tick<T>, feeder: Size, joint: Joint, round: Distance) {
+inline fn Network.review(
+  self,
+  edit tick: Tick<T>,
+  feeder: Size,
+  joint: Joint,
+  round: Distance,
+) -> Waiter? {
   proved require tick.is_for(self) and @leads_to(feeder, joint)
   claim tick.is_for(self)
+  claim if result is some(next) { next.lane < @belts.size and next.length <= joint.position }
 
-  if not tick.schedule.is_awaited(feeder) { return }
+  if not tick.schedule.is_awaited(feeder) { return none }
   belt = @belts[joint.lane]
   room = belt.lane.room_behind(joint.position)
-  if @takes_turns(joint) {
-    if round >= tick.schedule.top_speed(feeder) { return }
-    if @wake_in_turn(edit tick, feeder, joint, room, round) { return }
-  } else if tick.schedule.wake_first(feeder, room, round) {
-    return
-  }
+  if tick.schedule.first_to_fit(feeder, room) is some(next) { return next }
 
   match belt.lane.wait_for_room(joint.position, belt.exit) {
     :distance(distance) => if distance <= belt.speed - round {
@@ -225,29 +213,8 @@ fn Network.review(self, edit tick: Tick<T>, feeder: Size, joint: Joint, round: D
     :relief(length) => tick.schedule.stall(feeder, joint.lane, length)
     :forever => {}
   }
-}
 
-// Plans a crossing for the first lane in turn whose item can cross, and says whether there was one.
-// The item counts as waiting until it has crossed, so that a second review can't wake the one
-// after it too. Once a joint has any room, it gets no more in that round, so the item stays next
-// for as long as it fits.
-fn Network.wake_in_turn(
-  self,
-  edit tick: Tick<T>,
-  feeder: Size,
-  joint: Joint,
-  room: Distance,
-  round: Distance,
-) -> Bool {
-  proved require tick.is_for(self) and feeder < @belts.size
-  proved require @turns.size > 0 and room <= joint.position
-  claim tick.is_for(self)
-
-  (number, length) = tick.schedule.next_in_turn(feeder, room) else return false
-  tick.schedule.plan_crossing(number, round)
-  edit landings = tick.landings else never
-  landings.book(number, joint.position - length)
-  true
+  none
 }
 
 // A network in which no joint takes turns doesn't pay for hashing the joint.
@@ -258,8 +225,13 @@ inline fn Network.takes_turns(self, joint: Joint) -> Bool {
 spec fn Tick.is_for(self, network: Network<T>) -> Bool {
   @schedule.lane_count() == network.belts.size
     and @progress.size == network.belts.size
-    and match @landings {
-      some(landings) => landings.lane_count() == network.belts.size and @schedule.has_arrivals()
-      none => network.turns.size == 0
-    }
+    and @is_sound()
+    and (network.turns.size == 0 or @landings is not none)
+}
+
+// Whether what's kept for turns, if anything is, covers every lane.
+spec fn Tick.is_sound(self) -> Bool {
+  if @landings is some(landings) {
+    landings.lane_count() == @schedule.lane_count() and @schedule.has_arrivals()
+  }
 }

@@ -14,6 +14,9 @@ type Junction {
   top_speed: Distance = 0,
 }
 
+// An item that waits at a lane's exit.
+pub data Waiter { lane: Size, length: Distance }
+
 // Records the length of the item that waits at a lane's exit, or that none does.
 pub fn Schedule.set_waiting(edit self, lane: Size, length: Distance?) {
   proved require lane < @lane_count()
@@ -27,31 +30,22 @@ pub fn Schedule.is_awaited(self, feeder: Size) -> Bool {
   @junctions[@lanes[feeder].junction].waiting.least() is not none
 }
 
-// Plans a crossing for the earliest lane whose item waits for a joint, and needs no more than this
-// room. Says whether there was one.
-pub fn Schedule.wake_first(edit self, feeder: Size, room: Distance, round: Distance) -> Bool {
+// Returns the first item that waits for a joint, and needs no more than this room.
+pub fn Schedule.first_to_fit(self, feeder: Size, room: Distance) -> Waiter? {
   proved require feeder < @lane_count()
-
-  junction = @junctions[@lanes[feeder].junction]
-  slot = junction.waiting.first_at_most(room) else return false
-  lane = junction.feeders[slot]
-  @set_waiting(lane, none)
-  @plan_crossing(lane, round)
-  true
-}
-
-// Returns the first lane whose item waits for a joint and needs no more than this room, and the
-// item's length.
-pub fn Schedule.next_in_turn(self, feeder: Size, room: Distance) -> (Size, Distance)? {
-  proved require feeder < @lane_count()
-  claim if result is some((lane, length)) { lane < @lane_count() and length <= room }
+  claim if result is some(waiter) { waiter.lane < @lane_count() and waiter.length <= room }
 
   junction = @junctions[@lanes[feeder].junction]
   slot = try junction.waiting.first_at_most(room)
-  (junction.feeders[slot], junction.waiting.get(slot) else never)
+  Waiter { lane: junction.feeders[slot], length: junction.waiting.get(slot) else never }
 }
 
 // The rest is only for joints where turns are on.
+//
+// Such a joint's order is kept twice. Its `Turns` lasts from one advance to the next, and its
+// junction is a copy for one advance, in which the next item is quick to find. The two must agree,
+// or two advances wouldn't equal one. So `line_up` makes the copy, and then only `send_back`
+// changes either, and it changes both. schedule.tests checks that they agree.
 
 // If turns are on at a junction's joint, puts its feeders in that order and notes the fastest. No
 // item may be waiting yet.
@@ -81,9 +75,11 @@ pub fn Schedule.top_speed(self, feeder: Size) -> Distance {
 }
 
 // Puts a lane after its joint's other feeders, with no item waiting.
-pub fn Schedule.send_back(edit self, lane: Size) {
+pub fn Schedule.send_back(edit self, lane: Size, edit order: Turns) {
   proved require lane < @lane_count()
+  claim order.has_sent_back(old order, lane)
 
+  order.note_crossing(lane)
   @set_waiting(lane, none)
   number = @lanes[lane].junction
   if @junctions[number].end == @junctions[number].feeders.size { @close_up(number) }

@@ -14,7 +14,8 @@ pub data Joint { lane: Size, position: Distance }
 pub data Outlet { joint: Joint?, speed: Distance }
 
 pub type Action =
-  // Have the lane's first item wait for its turn, now that it's at the exit.
+  // Have the lane's first item wait for its turn, now that it's at the exit. This is only
+  // planned where turns are on.
   | arrive
   // See whether any of the items that wait for the lane's joint now fits.
   | review

@@ -15,6 +15,7 @@ pub fn Turns.new() -> Turns {
 
 pub fn Turns.last_crossing(self, lane: Size) -> Crossing { @last_crossings.get(lane) else 0 }
 
+// An advance has a copy of this order, so it calls `Schedule.send_back`, which changes both.
 pub fn Turns.note_crossing(edit self, lane: Size) {
   claim @has_sent_back(old self, lane)
 
