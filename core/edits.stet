@@ -176,7 +176,7 @@ fn Row.take_behind(edit self, gap: Gap) -> T {
   place = @prepare_to_edit(gap.place)
   value = @take_out(Gap { ..gap, place })
   @join_if_small(index_of(place))
-  if @queues.take_sweep() { @sweep_queues() }
+  @sweep_if_due()
   value
 }
 
@@ -258,12 +258,10 @@ pub fn Row.remove_gate(edit self, position: Int) -> Bool {
   }
 
   if not @gates.has(position) { return false }
-  gate_number = @gates.count_ahead_of(position)
-  head = @gates.list[gate_number].head
-  number = @queues.count_ahead_of(head)
-  if @queues.starts_at(number, head) { @forget_if_short(number) }
-  @gates.remove(gate_number)
-  if @queues.size() > @gates.list.size + 1 + @store.chunk_count() { @forget_short_queues() }
-  if @queues.take_sweep() { @sweep_queues() }
+  number = @gates.count_ahead_of(position)
+  head = @gates.list[number].head
+  @gates.remove(number)
+  @release_queue(head)
+  @sweep_if_due()
   true
 }

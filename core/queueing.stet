@@ -1,10 +1,7 @@
-// Forming, parting and merging a row's queues. None of this moves an item.
+// Reading, parting and merging a row's queues. None of this moves an item. The top of queues.stet
+// tells a queue's whole life.
 
 part of row
-
-// A queue with fewer marks than this is forgotten when it's parted or released. It's quick to read
-// again, and a lane could otherwise gather a queue for every few items.
-const marks_worth_keeping = 2
 
 // What an item touches, by itself or through the items ahead of it.
 pub type Obstacle = gate | exit
@@ -80,70 +77,6 @@ fn Row.part_queue(edit self, place: Place) {
   prove every c in 1..@store.layout.count() { @queues.lag_of(c) == (old @queues).lag_of(c) }
   @forget_if_short(number + 1)
   @forget_if_short(number)
-}
-
-fn Row.forget_if_short(edit self, number: Size) {
-  proved require @is_valid() and number < @queues.list.size
-  claim @is_valid() and @store.has_same_values(old @store)
-  claim if (old @queues.list)[number].mark_count() >= marks_worth_keeping {
-    @queues.list == old @queues.list
-  } else {
-    @queues.list == (old @queues.list).without(number)
-  }
-
-  if @queues.at(number).mark_count() >= marks_worth_keeping { return }
-  @rebase_marks(@queues.at(number), none)
-  @queues.remove(number)
-}
-
-// Edits can leave a short queue behind a gate's first item, or wear a long one down. Those aren't
-// forgotten when they're released, so they're all cleared out once there are too many.
-fn Row.forget_short_queues(edit self) {
-  proved require @is_valid()
-  claim @is_valid() and @store.has_same_values(old @store)
-  claim @queues.list.size < @store.layout.count()
-
-  for number in reverse 0..@queues.size() {
-    // No two of the queues that have been kept begin in the same chunk.
-    invariant number == @queues.list.size
-      or index_of(@queues.list[number].start) + @queues.list.size - number < @store.layout.count()
-
-    @forget_if_short(number)
-  }
-}
-
-// A queue that rides along is shifted and renumbered by work elsewhere on the lane. So it's taken
-// off the list once that has cost as much as finding it again would.
-fn Row.sweep_queues(edit self) {
-  proved require @is_valid()
-  claim @is_valid() and @store.has_same_values(old @store)
-  claim @queues.list.size <= old @queues.list.size
-
-  for number in reverse 0..@queues.size() { @sweep_queue(number) }
-}
-
-fn Row.sweep_queue(edit self, number: Size) {
-  proved require @is_valid() and number < @queues.list.size
-  claim @is_valid() and @store.has_same_values(old @store)
-  claim old @queues.list.size - 1 <= @queues.list.size <= old @queues.list.size
-
-  queue = @queues.at(number)
-  if queue.age <= queue.mark_count() {
-    @queues.replace(number, Queue { ..queue, age: queue.age + 1 })
-    return
-  }
-
-  @seal_chunks(queue)
-  @rebase_marks(queue, none)
-  @queues.remove(number)
-}
-
-// Seals the chunks that are wholly within a queue, so that their items needn't be read again.
-fn Row.seal_chunks(edit self, queue: Queue) {
-  proved require @is_valid() and queue.describes(@store.layout, @store.line)
-  claim @is_valid() and @store.has_same_values(old @store)
-
-  for index in index_of(queue.start) + 1..index_of(queue.end) { @store.seal(index) }
 }
 
 // Leaves an item out of any queue, given the place behind it. The mark there may then be wrong. A

@@ -1,18 +1,40 @@
 // The runs of items that are known to touch each other, so that advancing never looks again at gaps
-// that have closed. A queue forms at a gate or at the exit, but it doesn't belong to one. It
-// stays listed for a while when it rides on, in case another gate stops it.
+// that have closed. They only save time, so no answer depends on which are listed.
+//
+// A queue's life:
+//
+// 1. It forms when an advance holds an item back, and grows as others run into it (advance.stet).
+//    It doesn't belong to the gate or the exit that stopped it.
+// 2. It's parted when a gate is placed in it, or an item is taken out of it (queueing.stet).
+// 3. It's merged with a queue that it has run into (queueing.stet). That rewrites the marks of the
+//    shorter one, so it's put off until `waits` has counted an advance for each of those.
+// 4. It stays listed when it rides on, in case it's stopped again. But work elsewhere on the lane
+//    shifts and renumbers the listed queues, which `upkeep` counts. Each time that has added up to
+//    enough, a sweep adds 1 to every queue's `age`. Being stopped sets that back to 0.
+// 5. It ends when its items have gone, or when it's forgotten (forgetting.stet), because listing it
+//    is no longer cheaper than finding it again. That's so in two cases:
+//    - It's short, and so quick to read. It's forgotten when it's parted, or its gate is lifted.
+//      Edits leave other short ones behind, and those all go once the list is crowded.
+//    - It's stale, having ridden through more sweeps than it has marks. The next sweep forgets it.
+// 6. The chunks that are wholly within a forgotten queue are sealed, to say that they have no gaps.
+//    When its items next stop, each of those chunks joins the new queue in one step. So however
+//    long it was, only the chunks at its two ends are read again, which is 184 items at most.
 
 import ./chunk { Distance }
 import ./layout { Layout }
 import ./line { Line }
 import ./places { Move, Place, index_of, is_place, other_chunks_stay, place_of, stride }
 
+// A queue with fewer marks than this is short, since it lies within two chunks. If those were kept,
+// a lane could gather a queue for every few items.
+pub const marks_worth_keeping = 2
+
 // A sweep is due when each queue has been shifted or renumbered about this many times. That costs
 // about as much as forgetting one of its chunks and finding it again.
 const upkeep_per_sweep = 32
 
-// This many queues cost too little to need sweeping.
-const few_queues = 8
+// Fewer queues than this cost too little to need sweeping.
+const queues_worth_sweeping = 9
 
 pub data Queue {
   start: Place,
@@ -33,6 +55,9 @@ pub data Queue {
 // Counts the marks that are relative to the queue, which are those of the chunks that begin right
 // behind one of its items.
 pub inline fn Queue.mark_count(self) -> Int { index_of(@end) - index_of(@start) }
+
+pub inline fn Queue.is_short(self) -> Bool { @mark_count() < marks_worth_keeping }
+pub inline fn Queue.is_stale(self) -> Bool { @age > @mark_count() }
 
 // The queues are numbered from the nearest to the exit. One may still have the places of items that
 // have left.
@@ -99,9 +124,15 @@ inline fn Queues.charge(edit self, count: Size) {
 
 // Says whether it's time to sweep out the queues that ride along, and if so counts afresh.
 pub inline fn Queues.take_sweep(edit self) -> Bool {
-  if @size() <= few_queues or @upkeep < upkeep_per_sweep * @size() { return false }
+  if @size() < queues_worth_sweeping or @upkeep < upkeep_per_sweep * @size() { return false }
   @upkeep = 0
   true
+}
+
+// Whether there's more than a queue for each gate, the exit and each chunk. No two long queues
+// begin in one chunk, so forgetting the short ones always mends that.
+pub inline fn Queues.is_crowded(self, gate_count: Size, chunk_count: Size) -> Bool {
+  @size() > gate_count + 1 + chunk_count
 }
 
 // Counts the queues that are wholly ahead of a place.

@@ -2,9 +2,14 @@
 //
 // To find a position without adding up every gap, each chunk but the first has a mark. That gives
 // its top, which is the rear of the item ahead of it. A mark is relative to something that moves as
-// that item does, so advancing only rewrites it when the item joins a queue.
+// that item does, so advancing only rewrites it when the item joins a queue. Every mark is
+// also rewritten each time that the odometer would overflow.
+//
+// A call that goes by position searches the marks, and then one chunk. An edit shifts the items in
+// that chunk, and visits each gate. Now and then a chunk is added or dropped, as when its last item
+// leaves, and that renumbers the gates and queues behind it. queues.stet tells a queue's life.
 
-part advance, edits, progress, queueing, rules, tracking
+part advance, edits, forgetting, progress, queueing, rules, tracking
 
 import ./chunk { Distance, Length, capacity }
 import ./gates { Gate, Gates, heads_are_in_order }
@@ -14,7 +19,7 @@ import ./layout {
 }
 import ./line { Line }
 import ./places { Move, Place, index_of, is_next, place_of, slot_of }
-import ./queues { Queue, Queues, same_cover_has_same_lag }
+import ./queues { Queue, Queues, marks_worth_keeping, same_cover_has_same_lag }
 import ./store { Gap, Item, Mark, Spot, Store }
 
 pub type Row<T: Owned> {
