@@ -39,7 +39,7 @@ pub type Chunk<T: Owned> {
 
   // A slot that has a length has a value.
   claim every s in 0..@end {
-    slot_number(@wide, @narrow, s, 1) == 0 or @values[s] is not none
+    slot_number(@wide, @narrow, s, :length) == 0 or @values[s] is not none
   }
 
 // A slot, and how far its item's front is behind the start of the chunk's first gap.
@@ -55,21 +55,21 @@ pub inline fn Chunk.gap(self, slot: Size) -> Distance {
   proved require slot < capacity
   claim result == @gap_in(slot)
 
-  @number(2 * slot)
+  @number(gap_index(slot))
 }
 
 pub inline fn Chunk.length(self, slot: Size) -> Length {
   proved require slot < capacity and @length_in(slot) > 0
   claim result == @length_in(slot)
 
-  @number(2 * slot + 1)
+  @number(length_index(slot))
 }
 
 pub inline fn Chunk.set_gap(edit self, slot: Size, gap: Distance) {
   proved require slot < capacity
   claim @has_new_gap(old self, slot, gap)
 
-  @set_number(2 * slot, gap)
+  @set_number(gap_index(slot), gap)
 }
 
 pub fn Chunk.seal(edit self) {
@@ -86,6 +86,10 @@ pub inline fn Chunk.prefetch(self, slot: Size) {
   @narrow.prefetch(2 * slot)
   @values.prefetch(slot)
 }
+
+// Where a slot's two numbers are, in `narrow` or `wide`.
+inline fn gap_index(slot: Size) -> Int { 2 * slot }
+inline fn length_index(slot: Size) -> Int { 2 * slot + 1 }
 
 inline fn Chunk.number(self, index: Int) -> Distance {
   proved require 0 <= index < 2 * capacity
@@ -121,8 +125,9 @@ fn Chunk.set_wide_number(edit self, index: Int, number: Distance) {
   if edit @wide is some(wide) { wide[index] = number }
 }
 
-// Moves the items from one slot on, so that they begin at another, which has to be vacant. A
-// slot that this opens has a length of 0.
+// Moves the items from one slot on, so that they begin at another. They can move down by any number
+// of slots, over those that have been vacated. They can only move up by one, which opens the slot
+// `from` and leaves it with a length of 0.
 pub fn Chunk.shift(edit self, from: Size, to: Size) {
   proved require from <= @end and to + @end - from <= capacity and (to < from or to == from + 1)
   claim @end == old @end + to - from and @has_queued_mark == old @has_queued_mark
@@ -132,10 +137,10 @@ pub fn Chunk.shift(edit self, from: Size, to: Size) {
   count = @end - from
   if edit @wide is some(wide) {
     wide.copy_items(2 * from, 2 * to, 2 * count)
-    if to > from { wide[2 * from + 1] = 0 }
+    if to > from { wide[length_index(from)] = 0 }
   } else {
     @narrow.copy_items(2 * from, 2 * to, 2 * count)
-    if to > from { @narrow[2 * from + 1] = 0 }
+    if to > from { @narrow[length_index(from)] = 0 }
   }
 
   if to < from {
@@ -161,9 +166,10 @@ pub fn Chunk.shift(edit self, from: Size, to: Size) {
 inline fn Chunk.fill(edit self, slot: Size, gap: Distance, length: Length, take value: T) {
   proved require slot < capacity
 
+  // The value is set first, since a slot that has a length must have a value after each call.
   @values[slot] = value
-  @set_number(2 * slot, gap)
-  @set_number(2 * slot + 1, length)
+  @set_number(gap_index(slot), gap)
+  @set_number(length_index(slot), length)
 }
 
 pub inline fn Chunk.push(edit self, gap: Distance, length: Length, take value: T) {
@@ -190,7 +196,7 @@ pub inline fn Chunk.vacate(edit self, slot: Size) -> T {
   claim @gap_in(slot) == (old self).gap_in(slot) and @length_in(slot) == 0
   claim identical((old self).value_in(slot), some(result))
 
-  @set_number(2 * slot + 1, 0)
+  @set_number(length_index(slot), 0)
   @values[slot].take() else never
 }
 
@@ -235,7 +241,7 @@ pub fn Chunk.span(self, end: Size) -> Distance {
   for slot in 0..end {
     invariant total == @depth_of(slot)
 
-    total += @gap(slot) + @number(2 * slot + 1)
+    total += @gap(slot) + @number(length_index(slot))
   }
 
   total
@@ -323,7 +329,7 @@ fn Chunk.find_wide(self, depth: Length) -> Found {
     decreases capacity - slot
 
     front = passed + @gap(slot)
-    passed = front + @number(2 * slot + 1)
+    passed = front + @number(length_index(slot))
     if passed >= depth { return Found { slot, depth: front } }
     slot += 1
   }
@@ -342,30 +348,37 @@ spec fn number_in(wide: Box<Wide>?, narrow: [u8; 2 * capacity], index: Int) -> I
   if wide is some(numbers) { numbers[index] } else { narrow[index] }
 }
 
+spec type Measure = gap | length
+
 // This isn't given the whole chunk, so that changing a value plainly leaves its answer alone.
-spec fn slot_number(wide: Box<Wide>?, narrow: [u8; 2 * capacity], slot: Int, part: Int) -> Int {
+spec fn slot_number(
+  wide: Box<Wide>?,
+  narrow: [u8; 2 * capacity],
+  slot: Int,
+  measure: Measure,
+) -> Int {
   opaque
 
   claim result >= 0
 
-  number_in(wide, narrow, 2 * slot + part)
+  number_in(wide, narrow, if measure == :gap { 2 * slot } else { 2 * slot + 1 })
 }
 
 spec fn has_no_gaps(wide: Box<Wide>?, narrow: [u8; 2 * capacity], end: Int) -> Bool {
   opaque
 
-  every s in 0..end { slot_number(wide, narrow, s, 0) == 0 }
+  every s in 0..end { slot_number(wide, narrow, s, :gap) == 0 }
 }
-
-pub spec fn Chunk.gap_in(self, slot: Int) -> Int { slot_number(@wide, @narrow, slot, 0) }
-pub spec fn Chunk.length_in(self, slot: Int) -> Int { slot_number(@wide, @narrow, slot, 1) }
 
 // A chunk without its values.
 pub spec type Shape { wide: Box<Wide>?, narrow: [u8; 2 * capacity], pub readonly end: u8 }
 
 pub spec fn Chunk.shape(self) -> Shape { Shape { wide: @wide, narrow: @narrow, end: @end } }
-pub spec fn Shape.gap_in(self, slot: Int) -> Int { slot_number(@wide, @narrow, slot, 0) }
-pub spec fn Shape.length_in(self, slot: Int) -> Int { slot_number(@wide, @narrow, slot, 1) }
+pub spec fn Shape.gap_in(self, slot: Int) -> Int { slot_number(@wide, @narrow, slot, :gap) }
+pub spec fn Shape.length_in(self, slot: Int) -> Int { slot_number(@wide, @narrow, slot, :length) }
+
+pub spec fn Chunk.gap_in(self, slot: Int) -> Int { @shape().gap_in(slot) }
+pub spec fn Chunk.length_in(self, slot: Int) -> Int { @shape().length_in(slot) }
 
 pub spec fn Chunk.value_in(self, slot: Int) -> T? {
   if 0 <= slot < capacity { @values[slot] } else { none }

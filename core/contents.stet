@@ -23,23 +23,29 @@ spec fn has_items<T: Owned>(chunks: Chunks<T>, layout: Layout, line: Line) -> Bo
 spec fn is_shape(shape: Shape, layout: Layout, line: Line, index: Int) -> Bool {
   opaque
 
-  shape.end == layout.end_of(index) and every s in 0..shape.end {
-    rank = layout.base(index) + s
-    shape.gap_in(s) == (if rank > 0 { line.gap(rank) } else { 0 })
-      and shape.length_in(s) == (if rank >= 0 { line.length_of(rank) } else { 0 })
-  }
+  shape.end == layout.end_of(index)
+    and every s in 0..shape.end { has_measures(shape, s, line, layout.base(index) + s) }
+}
+
+// Whether a slot has the gap and the length of the item at a rank. The first item's gap isn't kept
+// in its slot, and one that has left takes no space.
+spec fn has_measures(shape: Shape, slot: Int, line: Line, rank: Int) -> Bool {
+  shape.gap_in(slot) == (if rank > 0 { line.gap(rank) } else { 0 })
+    and shape.length_in(slot) == (if rank >= 0 { line.length_of(rank) } else { 0 })
+}
+
+spec fn has_value<T: Owned>(chunk: Chunk<T>, slot: Int, rank: Int) -> Bool {
+  rank < 0 or chunk.value_in(slot) is not none
 }
 
 // Whether a chunk holds the items that it should at this index.
 spec fn is_part<T: Owned>(chunk: Chunk<T>, layout: Layout, line: Line, index: Int) -> Bool {
-  chunk.end == layout.end_of(index)
-    and every s in 0..chunk.end { is_item(chunk, s, line, layout.base(index) + s) }
+  is_shape(chunk.shape(), layout, line, index)
+    and every s in 0..chunk.end { has_value(chunk, s, layout.base(index) + s) }
 }
 
 spec fn is_item<T: Owned>(chunk: Chunk<T>, slot: Int, line: Line, rank: Int) -> Bool {
-  chunk.gap_in(slot) == (if rank > 0 { line.gap(rank) } else { 0 })
-    and chunk.length_in(slot) == (if rank >= 0 { line.length_of(rank) } else { 0 })
-    and (rank < 0 or chunk.value_in(slot) is not none)
+  has_measures(chunk.shape(), slot, line, rank) and has_value(chunk, slot, rank)
 }
 
 spec fn value_in<T: Owned>(chunks: Chunks<T>, layout: Layout, rank: Int) -> T? {
