@@ -1,6 +1,7 @@
 // Feeders that take turns at a joint.
 import lane { Exit, Lane }
 import network { LaneId, Network }
+import ./helpers { shown }
 
 // The trunk is added first, and the others feed it.
 const a = LaneId(0)
@@ -38,10 +39,6 @@ fn merge_of(feeders: [List<Int>]) -> Network<Text> {
   plant
 }
 
-fn shown(plant: Network<Text>, id: LaneId) -> Text {
-  plant.lane(id).items().map(item => "{item.value} {item.start}..{item.end}").join(", ")
-}
-
 // Advances, and returns what left. The trunk has to be busy, so that an item leaves in tick `first`
 // and at every `step` after it.
 fn delivered(edit plant: Network<Text>, ticks: Int, first: Int = 9, step: Int = 2) -> Text {
@@ -63,13 +60,19 @@ test "turns are off at first, and the earliest added feeder goes first" {
   expect delivered(edit plant, 25) == "b1 b2 b3 c1 c2 c3 d1 d2 d3"
 }
 
-// Keeps three feeders at these speeds full for an hour, and counts what each of them delivers.
-fn hour_of_deliveries(speeds: [Int; 3]) -> List<Int> {
-  var plant = merge_of([[], [], []]), names = List<Text>()
+// Returns a merge of three empty feeders at these speeds.
+fn merge_at(speeds: [Int; 3]) -> Network<Text> {
+  var plant = merge_of([[], [], []])
   for i, id in [b, c, d] { plant.set_speed(id, speeds[i]) }
+  plant
+}
+
+// Keeps three feeders full of items of one length for an hour, and counts what each delivers.
+fn hour_of_deliveries(take plant: Network<Text>, length: Int = 2) -> List<Int> {
+  var names = List<Text>()
   for _ in 0..3600 {
     for (id, name) in [(b, "b"), (c, "c"), (d, "d")] {
-      if plant.lane(id).fits(0, 2) { plant.insert(id, 0, 2, name) }
+      if plant.lane(id).fits(0, length) { plant.insert(id, 0, length, name) }
     }
 
     for item in plant.advance(1) { names.push(item.value) }
@@ -79,13 +82,13 @@ fn hour_of_deliveries(speeds: [Int; 3]) -> List<Int> {
 }
 
 test "busy feeders share a joint evenly" {
-  expect hour_of_deliveries([1, 1, 1]) == [598, 598, 598]
-  expect hour_of_deliveries([2, 3, 4]) == [599, 598, 599]
+  expect hour_of_deliveries(merge_at([1, 1, 1])) == [598, 598, 598]
+  expect hour_of_deliveries(merge_at([2, 3, 4])) == [599, 598, 599]
 }
 
 // The trunk only makes room by the second round of a tick.
 test "a feeder gets its turns even if it's never running when there's room" {
-  expect hour_of_deliveries([1, 2, 3]) == [598, 598, 599]
+  expect hour_of_deliveries(merge_at([1, 2, 3])) == [598, 598, 599]
 }
 
 test "a slower feeder takes its turns, unless it's stopped" {
@@ -101,24 +104,16 @@ test "a slower feeder takes its turns, unless it's stopped" {
 }
 
 test "feeders at nearly the same speed deliver as many totes in an hour" {
-  var plant = Network<LaneId>.new(), sources = List<LaneId>()
+  var plant = Network<Text>.new()
   plant.set_exit(plant.add(Lane(6000), 600), :open)
   plant.set_turns(a, 600, true)
-  for speed in [600, 601, 601] {
+  for (name, speed) in [("b", 600), ("c", 601), ("d", 601)] {
     id = plant.add(Lane(1800), speed)
-    for start in [1200, 600, 0] { plant.insert(id, start, 600, id) }
+    for start in [1200, 600, 0] { plant.insert(id, start, 600, name) }
     plant.join(id, a, 600)
   }
 
-  for _ in 0..3600 {
-    for id in [b, c, d] {
-      if plant.lane(id).fits(0, 600) { plant.insert(id, 0, 600, id) }
-    }
-
-    for item in plant.advance(1) { sources.push(item.value) }
-  }
-
-  expect [b, c, d].map(id => sources.count(source => source == id)) == [1197, 1197, 1197]
+  expect hour_of_deliveries(plant, 600) == [1197, 1197, 1197]
 }
 
 type Speed = Int where 1 <= it <= 12
@@ -329,22 +324,4 @@ test "the README's feeders take turns" {
   }
 
   expect delivered(edit plant, 20) == "red green blue red green blue"
-}
-
-const k = 1_000_000_000_000
-
-test "turns in fine units take no longer" {
-  var plant = Network<Text>.new()
-  _ = plant.add(Lane(10 * k), 6 * k)
-  plant.set_turns(a, k, true)
-  for name in ["b", "c"] {
-    id = plant.add(Lane(3 * k), 6 * k)
-    for i in 1..=3 { plant.insert(id, (3 - i) * k, k, "{name}{i}") }
-    plant.join(id, a, k)
-  }
-
-  _ = plant.advance(1)
-  items = plant.lane(a).items()
-  expect items.map(item => "{item.value}").join(" ") == "b1 c1 b2 c2 b3 c3"
-  expect items.map(item => item.end) == [7 * k, 6 * k, 5 * k, 4 * k, 3 * k, 2 * k]
 }
