@@ -5,8 +5,7 @@
 
 pub module
 
-// A `proved require` in core/ mustn't call ordinary code, even `index_of`. It would be proved
-// here, but a program that imports the lane couldn't be released. slow/importer.sh checks for that.
+// A panic here would be one in the user's program, so every index and sum has to be proved safe.
 must not panic
 
 part lookahead, terms

@@ -2,6 +2,8 @@
 // busy gates. A tick should take about as long at every size.
 import lane { Lane }
 
+const timed_ticks = 1_000_000
+
 fn set_gate(edit road: Lane<Int>, position: Int, is_down: Bool) {
   if is_down { road.place_gate(position) } else { road.remove_gate(position) }
 }
@@ -24,8 +26,9 @@ fn main() {
     var road = Lane<Int>.new(3 * count)
     _ = run(edit road, 0, 3 * count)
     start = Clock.monotonic()
-    left = run(edit road, 3 * count, 1_000_000)
-    Log.line("{count} items: {(Clock.monotonic() - start).ms()} ns a tick")
+    left = run(edit road, 3 * count, timed_ticks)
+    nanoseconds = (Clock.monotonic() - start).micros() * 1000 / timed_ticks
+    Log.line("{count} items: {nanoseconds} ns a tick")
     Console.print("{left} left, and {road.size()} remain")
   }
 }

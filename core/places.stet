@@ -69,7 +69,9 @@ pub inline fn Move.is_within_a_chunk(self) -> Bool { self is not :split(_) | :jo
 
 // The same in exact numbers, for the claims.
 
-// A `proved require` uses this in place of `index_of`, for the reason that lane.stet gives.
+// A `proved require` uses this in place of `index_of`. One that calls ordinary code may be proved
+// here, and still stop the release of a program that imports the lane. slow/programs.sh checks for
+// that.
 pub spec fn chunk_of(place: Int) -> Int { place / stride }
 
 pub spec fn is_place(number: Int) -> Bool { 0 <= number < stride << 48 }
