@@ -156,6 +156,9 @@ pub fn Chunk.shift(edit self, from: Size, to: Size) {
     for i in reverse 0..count {
       invariant every s in 0..from + i { identical(@values[s], old @values[s]) }
 
+      // The prover finds this by itself for Ints, but not for every type that a user may have.
+      invariant every s in to + i..to + count { identical(@values[s], old @values[s + from - to]) }
+
       @values[to + i] = @values[from + i].take()
     }
   }
